@@ -1,0 +1,19 @@
+# Notes
+
+## Open questions
+- **How short is a "short requirement"?** Hall's condition has a test for every set of places, so
+  the work doubles with each place. A course may have up to nine places, which is as many subjects
+  as one WAEC or NECO sitting holds. A longer one is refused.
+- **Is there a limit on sittings?** Many polytechnics accept at most two. SPEC.md says that an
+  applicant passes exactly when their subjects fill the places, so every sitting given is used.
+- **Which grades?** SPEC.md names none. The program uses the WAEC and NECO scale, A1 to F9, where a
+  credit is C6 or better and a pass is E8 or better.
+
+## Rules that must always hold
+1. Nobody whose subjects can fill all the places at the required grades is rejected.
+2. Nobody is passed unless their subjects fill all the places, with no subject used twice.
+3. A subject taken in several sittings counts once, at its best grade.
+4. Every rejection names a test that really failed.
+5. The tests give the same answer in any order.
+6. No test on a checklist is implied by the others, so a clerk does no needless work.
+7. A misspelled subject or grade is refused, and never silently costs an applicant a place.
