@@ -1,0 +1,51 @@
+// The WAEC and NECO grades, and how the results of several sittings are combined.
+
+// The best grade comes first.
+pub table Grade | label: Str {
+  a1            | "A1"
+  b2            | "B2"
+  b3            | "B3"
+  c4            | "C4"
+  c5            | "C5"
+  c6            | "C6"
+  d7            | "D7"
+  e8            | "E8"
+  f9            | "F9"
+}
+
+// Subjects are numbered from 0. A list of grades has an item for each subject, which is none where
+// an applicant has no result, or where a place or a test doesn't accept the subject.
+pub type Subject = Size
+
+// One line of a result slip.
+pub data Result { subject: Subject, grade: Grade }
+
+// Whether there are both a grade and a minimum, and the grade is at least as good.
+pub fn meets(held: Grade?, minimum: Grade?) -> Bool {
+  held is some(grade) and minimum is some(worst) and Int(grade) <= Int(worst)
+}
+
+// Returns the best grade in each subject, over all of an applicant's sittings.
+pub fn best_grades(results: [Result], subject_count: Size) -> List<Grade?> {
+  require results.all(each => each.subject < subject_count)
+
+  // Each subject has one grade, however often it was taken.
+  claim result.size == subject_count
+
+  // That grade was really earned, in that subject.
+  claim every subject, best in result {
+    if best is some(grade) {
+      any each in results { each.subject == subject and each.grade == grade }
+    }
+  }
+
+  // No sitting gave a better one, so a resit can't do any harm.
+  claim every each in results { meets(result[each.subject], each.grade) }
+
+  var best: List<Grade?> = List.filled(subject_count, none)
+  for each in results {
+    if not meets(best[each.subject], each.grade) { best[each.subject] = each.grade }
+  }
+
+  best
+}
