@@ -73,13 +73,16 @@ type Progress = seated(Seating) | stuck(List<Bool>)
 // is kept in `ways`. If a reached place can take an unused subject, the work is done. If it can
 // take another place's subject, that place is reached too. When neither is possible, the reached
 // places have one subject fewer than they need.
-fn seat_next(places: [Place], held: [Grade?], seating: [Subject?], next: Size) -> Progress {
+fn seat_next(places: [Place], held: [Grade?], seating: Seating, next: Size) -> Progress {
   proved require next < places.size and is_seated(places, held, seating, next, next)
+  claim never panics
+  claim terminates
   claim if result is :seated(fuller) { is_seated(places, held, fuller, next + 1, next + 1) }
   claim if result is :stuck(group) { is_short(places, group, held) }
 
   var reached = List.filled(places.size, false)
-  var ways = List.filled(places.size, copy seating[..])
+  var ways = List.filled(places.size, List<Subject?>())
+  ways[next] = seating
   reached[next] = true
   loop {
     invariant reached.size == places.size and ways.size == places.size and reached[next]

@@ -1,0 +1,36 @@
+// A counting test: "at least so many from this list".
+import ./grades { Grade, Subject }
+import ./requirement { accepts, qualifies }
+
+// Each subject on the list has its own minimum grade.
+pub data Test { need: Size, minimums: List<Grade?> }
+
+// How many of the applicant's subjects count toward a list.
+pub spec fn tally(minimums: [Grade?], held: [Grade?]) -> Int {
+  range_list(0, held.size).count(subject => qualifies(minimums, held, subject))
+}
+
+pub spec fn passes(test: Test, held: [Grade?]) -> Bool { tally(test.minimums, held) >= test.need }
+
+pub spec fn passes_all(tests: [Test], held: [Grade?]) -> Bool {
+  every test in tests { passes(test, held) }
+}
+
+// Returns the applicant's subjects that count toward this test.
+pub fn Test.counted(self, held: [Grade?]) -> List<Subject> {
+  claim result.size == tally(@minimums, held)
+  claim every subject in result { qualifies(@minimums, held, subject) }
+
+  var counted = List<Subject>()
+  for subject in 0..held.size {
+    if accepts(@minimums, held, subject) { counted.push(subject) }
+  }
+
+  counted
+}
+
+pub fn Test.is_passed_by(self, held: [Grade?]) -> Bool {
+  claim result == passes(self, held)
+
+  @counted(held).size >= @need
+}
