@@ -34,3 +34,9 @@ pub fn Test.is_passed_by(self, held: [Grade?]) -> Bool {
 
   @counted(held).size >= @need
 }
+
+// A clerk can apply the tests in any order.
+pub proof fn order_is_ignored(tests: [Test], reordered: [Test], held: [Grade?]) {
+  require is_permutation(tests, reordered)
+  claim passes_all(tests, held) == passes_all(reordered, held)
+}

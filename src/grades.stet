@@ -25,6 +25,14 @@ pub fn meets(held: Grade?, minimum: Grade?) -> Bool {
   held is some(grade) and minimum is some(worst) and Int(grade) <= Int(worst)
 }
 
+// Every other claim relies on `meets`, so these tie it to the meanings of a credit and a pass.
+claim every grade: Grade {
+  meets(grade, :c6) == (grade is :a1 | :b2 | :b3 | :c4 | :c5 | :c6)
+}
+
+claim every grade: Grade { meets(grade, :e8) == (grade is not :f9) }
+claim every grade: Grade? { not meets(none, grade) and not meets(grade, none) }
+
 // Returns the best grade in each subject, over all of an applicant's sittings.
 pub fn best_grades(results: [Result], subject_count: Size) -> List<Grade?> {
   require results.all(each => each.subject < subject_count)

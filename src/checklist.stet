@@ -1,0 +1,117 @@
+// Compiles a requirement into a checklist, and judges applicants by it.
+import ./counting { Test, passes, passes_all }
+import ./grades { Grade, Result, Subject, best_grades, meets }
+import ./hall
+import ./implied
+import ./matching
+import ./requirement { Place, Requirement, can_fill, fills }
+
+pub type Checklist { pub readonly requirement: Requirement, pub readonly tests: List<Test> }
+  // An applicant passes every test exactly when their subjects can fill all the places.
+  claim every held: List<Grade?> {
+    if held.size == @requirement.subject_count {
+      passes_all(@tests, held) == can_fill(@requirement.places, held)
+    }
+  }
+  // No test is implied by the others.
+  claim every at in 0..@tests.size { implied.is_needed(@tests, at, @requirement.subject_count) }
+
+pub type Verdict =
+  | passed(List<Result>)  // the result that fills each place
+  | rejected(List<Size>)  // the positions of the tests that failed
+
+pub fn compile(requirement: Requirement) -> Checklist {
+  claim result.requirement == requirement
+
+  // Small tests come first, so that they're kept in preference to a large one that says the same.
+  var tests = hall.tests_for(requirement)
+  spec unsorted = tests
+  tests.sort_by(test => test.need)
+  prove every held: List<Grade?> { passes_all(tests, held) == passes_all(unsorted, held) }
+  Checklist { requirement, tests: implied.remove(tests, requirement.subject_count) }
+}
+
+// Returns the positions of the tests that these grades fail.
+pub fn Checklist.failed_tests(self, held: [Grade?]) -> List<Size> {
+  claim every at in result { at < @tests.size and not passes(@tests[at], held) }
+  claim every at, test in @tests { passes(test, held) or result.has(at) }
+
+  var failed = List<Size>()
+  for at, test in @tests {
+    if not test.is_passed_by(held) { failed.push(at) }
+  }
+
+  failed
+}
+
+// `results` has the results of all the applicant's sittings.
+pub fn Checklist.judge(self, results: [Result]) -> Verdict {
+  require results.all(each => each.subject < @requirement.subject_count)
+
+  // A pass comes with a result for each place, and no two of those are in the same subject.
+  claim if result is :passed(used) { earns_entry(@requirement.places, results, used) }
+
+  // Nobody is rejected who has such results.
+  claim if result is :rejected(_) {
+    every used: List<Result> { not earns_entry(@requirement.places, results, used) }
+  }
+
+  // A rejection names at least one test, and exactly those that failed.
+  claim if result is :rejected(failed) {
+    held = best_grades(results, @requirement.subject_count)
+    failed.size > 0
+      and (every at in failed { at < @tests.size and not passes(@tests[at], held) })
+      and every at, test in @tests { passes(test, held) or failed.has(at) }
+  }
+
+  // The verdict is the one that a clerk gets from the checklist.
+  claim (result is :passed(_))
+    == passes_all(@tests, best_grades(results, @requirement.subject_count))
+
+  held = best_grades(results, @requirement.subject_count)
+  failed = @failed_tests(held)
+  if not failed.is_empty() {
+    prove not can_fill(@requirement.places, held) by { prove not passes(@tests[failed[0]], held) }
+    prove every used: List<Result> { not earns_entry(@requirement.places, results, used) } by {
+      best_grades_do_as_well(@requirement.places, results, held, used)
+    }
+
+    return :rejected(failed)
+  }
+
+  :filled(chosen) = matching.fill(@requirement.places, held) else {
+    panic("by Hall's theorem, passing every test means that the places can be filled")
+  }
+
+  :passed(chosen.map(subject => Result {
+    subject,
+    grade: held[subject] else panic("it qualified"),
+  }))
+}
+
+// The rule for entry, in terms of the result slips alone. used[p] is the result that fills place p.
+spec fn earns_entry(places: [Place], results: [Result], used: [Result]) -> Bool {
+  used.size == places.size and used.all_distinct(each => each.subject) and every p, each in used {
+    results.has(each)
+      and each.subject < places[p].minimums.size
+      and meets(each.grade, places[p].minimums[each.subject])
+  }
+}
+
+proof fn best_grades_do_as_well(
+  places: [Place],
+  results: [Result],
+  held: [Grade?],
+  used: [Result],
+) {
+  require places.size <= Size.max_items()
+  require every each in results {
+    each.subject < held.size and meets(held[each.subject], each.grade)
+  }
+
+  claim if earns_entry(places, results, used) { can_fill(places, held) }
+
+  if earns_entry(places, results, used) {
+    prove fills(places, held, used.map(each => each.subject))
+  }
+}
