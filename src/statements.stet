@@ -1,0 +1,45 @@
+// The syntax that both input files share. A statement is `HEAD: BODY`, and goes on to the next line
+// if it ends with a comma. Blank lines and those that begin with # are skipped.
+import unicode
+
+// `line` is where the statement begins. Its text is trimmed, with one space between words.
+pub data Statement { line: Int, head: Text, body: Text }
+
+pub data Mistake { line: Int, message: Text }
+
+pub fn read(text: Str) -> List<Statement> {
+  var statements = List<Statement>()
+  for index, raw in text.lines() {
+    line = index + 1
+    content = unicode.words(raw).join(" ")
+    if content.is_empty() or content.starts_with("#") { continue }
+    if content.chars.any(char => char.is_unsafe_to_print()) {
+      fail Mistake { line, message: "this line has an invisible control character" }
+    }
+
+    if content.cut(':') is (head, some(body)) {
+      statements.push(Statement { line, head: head.trim(), body: body.trim() })
+    } else if edit statements.last() is some(previous) and previous.body.ends_with(",") {
+      previous.body.add(" {content}")
+    } else {
+      fail Mistake { line, message: "expected a colon here, or a comma to end the line before" }
+    }
+  }
+
+  statements
+}
+
+pub fn Statement.mistake(self, message: Str) -> Mistake { Mistake { line: @line, message } }
+
+// Splits the body at its commas.
+pub fn Statement.items(self) -> List<Str> {
+  items = @body.split(',').map(item => item.trim())
+  if items.any(item => item.is_empty()) {
+    fail @mistake("expected an item after the colon, and after each comma")
+  }
+
+  items
+}
+
+// Names that differ only in case or spacing have the same key.
+pub fn key(name: Str) -> Text { unicode.name_key(unicode.words(name).join(" ")) }

@@ -1,0 +1,26 @@
+test "statements keep their line numbers, past comments and blank lines" {
+  expected: List<Statement> = [
+    Statement { line: 2, head: "a b", body: "c: d" },
+    Statement { line: 4, head: "e", body: "f, g, h" },
+  ]
+  expect read("# note\n  a \t b :c: d\n\ne: f,\n  # note\n  g, h") == expected
+}
+
+test "a file from a Windows editor reads the same" {
+  expect read("\u{feff}a:\u{a0}b,\r\nc\r\n") == read("a: b, c")
+}
+
+test "a line needs a colon, unless it follows a comma" {
+  expect read("a") fails Mistake { line: 1, .. }
+  expect read("a: b\nc") fails Mistake { line: 2, .. }
+}
+
+test "a terminal escape is refused" { expect read("a: \u{1b}[2J") fails Mistake { line: 1, .. } }
+
+test "a list can't have an empty item" {
+  expect read("a: b , c d")[0].items().join("|") == "b|c d"
+  statement = read(each("a:", "a: b,", "a: b,,c", "a: b,\nc: d"))[0]
+  expect statement.items() fails Mistake { line: 1, .. }
+}
+
+expect key(" Further  MATHEMATICS") == key("further mathematics")
