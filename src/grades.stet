@@ -13,6 +13,8 @@ pub table Grade | label: Str {
   f9            | "F9"
 }
 
+pub fn Grade.from_label(label: Str) -> Grade? { Grade.from_name(label.lower_ascii()) }
+
 // Subjects are numbered from 0. A list of grades has an item for each subject, which is none where
 // an applicant has no result, or where a place or a test doesn't accept the subject.
 pub type Subject = Size

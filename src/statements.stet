@@ -29,6 +29,32 @@ pub fn read(text: Str) -> List<Statement> {
   statements
 }
 
+pub data Sections { preamble: List<Statement> = [], named: List<Section> = [] }
+
+// The body of a section's heading is its name.
+pub data Section { heading: Statement, contents: List<Statement> }
+
+// Starts a section at each statement whose head is `keyword`. No two may have the same name.
+pub fn sections(take statements: List<Statement>, keyword: Str) -> Sections {
+  var sections = Sections {}, names = Set<Text>()
+  for statement in take statements {
+    if key(statement.head) == keyword {
+      if statement.body.is_empty() { fail statement.mistake("the {keyword} needs a name") }
+      if not names.add(key(statement.body)) {
+        fail statement.mistake("an earlier {keyword} is also called \"{statement.body}\"")
+      }
+
+      sections.named.push(Section { heading: statement, contents: [] })
+    } else if edit sections.named.last() is some(section) {
+      section.contents.push(statement)
+    } else {
+      sections.preamble.push(statement)
+    }
+  }
+
+  sections
+}
+
 pub fn Statement.mistake(self, message: Str) -> Mistake { Mistake { line: @line, message } }
 
 // Splits the body at its commas.

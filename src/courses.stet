@@ -1,0 +1,135 @@
+// Reads the file of subjects, named lists and courses. README.md describes its format.
+import ./grades { Grade, Subject }
+import ./matching
+import ./requirement { Place, Requirement, max_places }
+import ./statements { Mistake, Statement, key }
+
+// A subject's number is its position in `subjects`.
+pub type Catalog {
+  pub readonly subjects: List<Text> = [],
+  pub readonly courses: List<Course> = [],
+  meanings: Map<Text, Meaning> = Map(),  // by the key of each name
+}
+
+type Meaning = subject(Subject) | list(List<Subject>)
+
+// sources[p] is the statement that asked for place p.
+pub data Course { name: Text, requirement: Requirement, sources: List<Statement> }
+
+pub fn read(text: Str) -> Catalog {
+  sections = statements.sections(statements.read(text), "course")
+  first = sections.preamble.first()
+    else fail Mistake { line: 1, message: `the file must begin with "subjects:"` }
+  if key(first.head) != "subjects" { fail first.mistake(`the file must begin with "subjects:"`) }
+
+  var catalog = Catalog {}
+  catalog.add_subjects(first)
+  for statement in sections.preamble[1..] { catalog.add_list(statement) }
+  if sections.named.is_empty() { fail first.mistake(`no "course:" follows the subjects`) }
+  for section in sections.named {
+    course = catalog.read_course(section.heading, section.contents)
+    catalog.courses.push(course)
+  }
+
+  catalog
+}
+
+pub fn Catalog.subject_named(self, name: Str) -> Subject? {
+  if @meanings.get(key(name)) is some(:subject(subject)) { subject } else { none }
+}
+
+fn Catalog.add_subjects(edit self, statement: Statement) {
+  for name in statement.items() {
+    @define(statement, name, :subject(@subjects.size))
+    @subjects.push(name)
+  }
+
+  @define(statement, "any subject", :list(List.filled_by(@subjects.size, subject => subject)))
+}
+
+fn Catalog.add_list(edit self, statement: Statement) {
+  (word, rest) = statement.head.cut(' ')
+  if key(word) == "list" and rest is some(name) and not name.has(',') {
+    @define(statement, name, :list(@members(statement)))
+  } else {
+    fail statement.mistake(`expected "list NAME:" or "course:"`)
+  }
+}
+
+fn Catalog.define(edit self, statement: Statement, name: Str, take meaning: Meaning) {
+  if @meanings.put(key(name), meaning) is not none {
+    fail statement.mistake("\"{name}\" is already the name of a subject or a list")
+  }
+}
+
+// Returns the subjects that a statement names, directly or through lists, each of them once.
+fn Catalog.members(self, statement: Statement) -> List<Subject> {
+  var members = Set<Subject>()
+  for name in statement.items() {
+    meaning = @meanings.get(key(name))
+      else fail statement.mistake("\"{name}\" isn't one of the subjects, or a list from above")
+    match meaning {
+      :subject(subject) => { _ = members.add(subject) }
+      :list(subjects) => members.extend(subjects)
+    }
+  }
+
+  members.keys()
+}
+
+fn Catalog.read_course(self, heading: Statement, contents: [Statement]) -> Course {
+  if contents.is_empty() { fail heading.mistake("this course asks for no subjects") }
+
+  var places = List<Place>(), sources = List<Statement>()
+  for statement in contents {
+    (count, minimum) = read_count_and_grade(statement)
+    if count > max_places - places.size {
+      fail statement.mistake("a course can ask for at most {max_places} subjects")
+    }
+
+    var minimums: List<Grade?> = List.filled(@subjects.size, none)
+    for subject in @members(statement) { minimums[subject] = minimum }
+    places.grow_by(count, Place { minimums })
+    sources.grow_by(count, statement)
+  }
+
+  requirement = Requirement { subject_count: @subjects.size, places }
+  course = Course { name: heading.body, requirement, sources }
+  course.refuse_if_impossible(heading)
+  course
+}
+
+// Reads a head such as "2 at credit" or "1 at B3".
+fn read_count_and_grade(statement: Statement) -> (Int, Grade) {
+  head = key(statement.head)
+  [digits, "at", word] = head.words().list()
+    else fail statement.mistake(`expected "course:", or a line such as "2 at credit: Sciences"`)
+  count = digits.to_int() else fail statement.mistake("expected a number before \"at\"")
+  if count < 1 {
+    fail statement.mistake("a line must ask for at least 1 subject")
+  }
+
+  minimum: Grade = match word {
+    "credit" => :c6
+    "pass" => :e8
+    else => Grade.from_label(word)
+      else fail statement.mistake("expected credit, pass or a grade from A1 to F9 after \"at\"")
+  }
+
+  (count, minimum)
+}
+
+// A course that would reject an applicant with an A1 in everything has surely been mistyped.
+fn Course.refuse_if_impossible(self, heading: Statement) {
+  perfect: List<Grade?> = List.filled(@requirement.subject_count, some(Grade.a1))
+  :short(group) = matching.fill(@requirement.places, perfect) else return
+
+  var lines = List<Text>()
+  for p, source in @sources {
+    if group[p] { _ = lines.push_unique("line {source.line}") }
+  }
+
+  fail heading.mistake(
+    "nobody could enter this course: too few different subjects are on {lines.join(" and ")}"
+  )
+}

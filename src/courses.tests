@@ -1,0 +1,73 @@
+import ./model { places_of }
+
+const preamble =
+  "subjects: Maths, Physics, Chemistry, Fine Art\nlist Sciences: Physics, Chemistry\n"
+
+fn mistake_in(text: Str) -> Text {
+  _ = read(text) catch mistake { return "{mistake.line}: {mistake.message}" }
+  "none"
+}
+
+// The first of `lines` is line 4.
+fn mistake_in_course(lines: Str) -> Text { mistake_in("{preamble}course: X\n{lines}") }
+
+test "each line makes as many places as it asks for" {
+  catalog = read("""
+    {preamble}
+    list Core: sciences, MATHS, Physics
+    Course: ND Science, Full Time
+      1 at B3: Maths
+      2 AT Credit: Core
+      1 at pass: any subject
+    course: ND Art
+      1 at c6: fine   art
+    """)
+  [science, art] = catalog.courses else panic("there are two courses")
+  expect science.name == "ND Science, Full Time"
+  expect science.requirement.places == places_of(["3---", "666-", "666-", "8888"])
+  expect science.sources.map(source => source.line) == [6, 7, 7, 8]
+  expect art.requirement.places == places_of(["---6"])
+}
+
+test "only a subject's name is a subject" {
+  catalog = read("{preamble}course: X\n1 at pass: Maths")
+  expect catalog.subject_named("FINE ART") == 3
+  expect catalog.subject_named(each("Sciences", "any subject", "Art")) is none
+}
+
+test "mistakes in the subjects and lists" {
+  expect mistake_in(each("", "list A: B", "course: X")) == `1: the file must begin with "subjects:"`
+  expect mistake_in(preamble) == `1: no "course:" follows the subjects`
+  expect mistake_in("subjects: A, a") == `1: "a" is already the name of a subject or a list`
+  expect mistake_in("subjects: A\nlist A: A") == `2: "A" is already the name of a subject or a list`
+  expect mistake_in("subjects: A\nlist B: B")
+    == `2: "B" isn't one of the subjects, or a list from above`
+  head = each("list", "list B, C", "subjects", "1 at pass")
+  expect mistake_in("subjects: A\n{head}: A") == `2: expected "list NAME:" or "course:"`
+}
+
+test "mistakes in a course" {
+  expect mistake_in_course("") == "3: this course asks for no subjects"
+  expect mistake_in_course("course:") == "4: the course needs a name"
+  expect mistake_in_course("course: x") == `4: an earlier course is also called "x"`
+  expect mistake_in_course("1 at pass: Math")
+    == `4: "Math" isn't one of the subjects, or a list from above`
+  expect mistake_in_course("two at pass: Maths") == `4: expected a number before "at"`
+  expect mistake_in_course("0 at pass: Maths") == "4: a line must ask for at least 1 subject"
+  expect mistake_in_course("1 at C7: Maths")
+    == `4: expected credit, pass or a grade from A1 to F9 after "at"`
+  expect mistake_in_course("2 credits: Maths")
+    == `4: expected "course:", or a line such as "2 at credit: Sciences"`
+}
+
+test "a course can have nine places, but not ten" {
+  nine = "subjects: A, B, C, D, E, F, G, H, I, J\ncourse: X\n9 at pass: any subject\n"
+  expect mistake_in(nine) == "none"
+  count = each(1, Int.max_value())
+  expect mistake_in("{nine}{count} at pass: J") == "4: a course can ask for at most 9 subjects"
+}
+
+test "a course that nobody could enter is refused" {
+  expect mistake_in_course("1 at pass: Physics\n1 at pass: Maths\n2 at credit: Sciences")
+    == "3: nobody could enter this course: too few different subjects are on line 4 and line 6"
+}
