@@ -1,10 +1,12 @@
 // entry checklist COURSES [--course NAME]
+// entry explain COURSES APPLICANTS [--course NAME]
 //
 // Exits with 2 if the command line or a file is wrong, in which case nothing is printed, and with 3
 // if the output couldn't be written.
 import cli
 import io
 import system
+import ./applicants
 import ./checklist
 import ./courses { Catalog, Course }
 import ./report
@@ -14,7 +16,8 @@ import ./statements { Mistake }
 data Options { command: Command }
 
 type Command =
-  | checklist(courses: cli.File, Selection)  // print each course's checklist
+  | checklist(courses: cli.File, Selection)                      // print each course's checklist
+  | explain(courses: cli.File, applicants: cli.File, Selection)  // say who passes, and why
 
 data Selection {
   course: Text?,  // only the course with this name
@@ -53,9 +56,28 @@ fn print_checklists(courses_file: cli.File, selection: Selection) {
   )
 }
 
+fn print_explanations(courses_file: cli.File, applicants_file: cli.File, selection: Selection) {
+  catalog = read_file(courses_file, text => courses.read(text))
+  chosen = selection.of(catalog)
+  everyone = read_file(applicants_file, text => applicants.read(text, catalog))
+  checklists = chosen.map(course => checklist.compile(course.requirement))
+  io.with_stdout(
+    add => for at, applicant in everyone {
+      if at > 0 { add("\n\n") }
+      add(report.applicant_heading(applicant, catalog.subjects))
+      for c, course in chosen {
+        add("\n")
+        add(report.explanation(course, checklists[c], applicant.results, catalog.subjects))
+      }
+    }
+  )
+}
+
 fn run(command: Command) {
   match command {
     :checklist(courses_file, selection) => print_checklists(courses_file, selection)
+    :explain(courses_file, applicants_file, selection) =>
+      print_explanations(courses_file, applicants_file, selection)
   }
 }
 

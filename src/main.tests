@@ -26,9 +26,26 @@ const art_page = """
 
   """
 
+const applicants_file = """
+  applicant: Ada
+    WAEC: Maths B2, Physics C6, Chemistry A1, Biology C4, Art A1
+  applicant: Musa
+    WAEC: Maths D7, Physics B3, Chemistry E8
+    NECO: Maths C5, Physics C4, Art B2
+  """
+
 fn with_tool(scene: fn()) {
-  files = [("courses", courses_file), ("typo", "subjects: Art\ncourse: X\n1 at pass: Arts")]
-  scenarios.run(main, autostart: false, files: files.map(x => (x.0, x.1.bytes)), scene)
+  scenarios.run(
+    main,
+    autostart: false,
+    files: [
+      ("courses", courses_file),
+      ("applicants", applicants_file),
+      ("typo", "subjects: Art\ncourse: X\n1 at pass: Arts"),
+      ("late_typo", "applicant: Ada\nWAEC: Art A1\napplicant: Musa\nWAEC: Math A1"),
+    ],
+    scene,
+  )
 }
 
 fn refusal(message: Str) -> CommandResult {
@@ -70,5 +87,63 @@ test "a bad courses file is refused, and nothing is printed" with scenarios {
     expect run_command("checklist absent") == refusal("absent: no such file or folder")
     expect run_command("checklist typo")
       == refusal(`typo:3: "Arts" isn't one of the subjects, or a list from above`)
+  })
+}
+
+// Ada's Chemistry can't be one of her sciences, and Musa's two credits in Physics are one subject.
+test "each applicant's verdicts are explained" with scenarios {
+  expected = """
+    Ada
+      Grades: Maths B2, Physics C6, Chemistry A1, Biology C4, Art A1
+
+      Science: passes
+        1 at credit: Maths
+          Filled by: Maths B2
+        2 at credit: Sciences
+          Filled by: Physics C6, Biology C4
+        1 at pass: Chemistry, Economics
+          Filled by: Chemistry A1
+
+      Art: passes
+        1 at A1: Art
+          Filled by: Art A1
+
+
+    Musa
+      Grades: Maths C5 (best of 2 sittings), Physics B3 (best of 2 sittings),
+        Chemistry E8, Art B2
+
+      Science: rejected
+        Fails test 2: needs at least 2 from this list, and has 1
+          C6 or better: Physics, Chemistry, Biology
+          Counted: Physics B3
+          Grade too low: Chemistry E8
+        Fails test 3: needs at least 3 from this list, and has 2
+          C6 or better: Physics, Biology
+          E8 or better: Chemistry, Economics
+          Counted: Physics B3, Chemistry E8
+
+      Art: rejected
+        Fails test 1: needs at least 1 from this list, and has 0
+          A1: Art
+          Grade too low: Art B2
+
+    """
+  with_tool(() => {
+    expect run_command("explain courses applicants") == CommandResult { stdout: expected }
+  })
+}
+
+test "--course explains only that course" with scenarios {
+  with_tool(() => {
+    output = run_command("explain courses applicants --course art").stdout
+    expect output.count("  Art: ") == 2 and not output.contains("Science")
+  })
+}
+
+test "a mistake in the last applicant stops the run before any verdict" with scenarios {
+  with_tool(() => {
+    expect run_command("explain courses late_typo")
+      == refusal(`late_typo:4: "Math" isn't one of the subjects in the courses file`)
   })
 }

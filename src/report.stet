@@ -1,7 +1,9 @@
-// Words the checklists for a clerk.
+// Words the checklists and the verdicts for a clerk.
+import ./applicants { Applicant }
 import ./checklist { Checklist }
 import ./counting { Test }
-import ./grades { Grade }
+import ./courses { Course }
+import ./grades { Grade, Result, best_grades, meets }
 
 const page_width = 80
 
@@ -15,6 +17,68 @@ pub fn checklist_page(course: Str, checklist: Checklist, subjects: [Text]) -> Te
   }
 
   page
+}
+
+// The applicant's name, and the one grade that counts in each of their subjects.
+pub fn applicant_heading(applicant: Applicant, subjects: [Text]) -> Text {
+  var items = List<Text>()
+  for subject, best in best_grades(applicant.results, subjects.size) {
+    grade = best else continue
+    sittings = applicant.results.count(each => each.subject == subject)
+    note = if sittings > 1 { " (best of {sittings} sittings)" } else { "" }
+    items.push(graded(Result { subject, grade }, subjects) + note)
+  }
+
+  "{applicant.name}\n{listing(2, "Grades", items)}"
+}
+
+// `checklist` is the one that was compiled for `course`.
+pub fn explanation(
+  course: Course,
+  checklist: Checklist,
+  results: [Result],
+  subjects: [Text],
+) -> Text {
+  match checklist.judge(results) {
+    :passed(used) => "  {course.name}: passes\n{filled_places(course, used, subjects)}"
+    :rejected(failed) => {
+      held = best_grades(results, subjects.size)
+      reasons = failed.map(at => failure(at + 1, checklist.tests[at], held, subjects))
+      "  {course.name}: rejected\n{reasons.join("")}"
+    }
+  }
+}
+
+// Says which results were used for each line of the course's requirement.
+fn filled_places(course: Course, used: [Result], subjects: [Text]) -> Text {
+  var text = ""
+  for places in List.filled_by(used.size, p => p).chunks_by(p => course.sources[p].line) {
+    source = course.sources[places[0]]
+    results = places.map(p => used[p]).sorted_by(each => each.subject)
+    text.add(listing(4, source.head, source.body.split(',').map(item => "{item.trim()}")))
+    text.add(listing(6, "Filled by", results.map(each => graded(each, subjects))))
+  }
+
+  text
+}
+
+fn failure(number: Int, test: Test, held: [Grade?], subjects: [Text]) -> Text {
+  var counted = List<Text>(), too_low = List<Text>()
+  for subject, minimum in test.minimums {
+    if minimum is not none and held[subject] is some(grade) {
+      item = graded(Result { subject, grade }, subjects)
+      if meets(grade, minimum) { counted.push(item) } else { too_low.push(item) }
+    }
+  }
+
+  "    Fails test {number}: needs at least {test.need} from this list, and has {counted.size}\n"
+    + test_list(test, subjects)
+    + listing(6, "Counted", counted)
+    + listing(6, "Grade too low", too_low)
+}
+
+fn graded(result: Result, subjects: [Text]) -> Text {
+  "{subjects[result.subject]} {result.grade.label}"
 }
 
 // Lists a test's subjects by grade, the strictest first.
