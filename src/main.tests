@@ -147,3 +147,32 @@ test "a mistake in the last applicant stops the run before any verdict" with sce
       == refusal(`late_typo:4: "Math" isn't one of the subjects in the courses file`)
   })
 }
+
+// Changes one byte of a text, or cuts it off there.
+fn damaged(text: Str, position: u16, new_byte: u8?) -> List<u8> {
+  var bytes = copy text.bytes
+  at = Int(position) % bytes.size
+  if new_byte is some(byte) { bytes[at] = byte } else { bytes.truncate(at) }
+  bytes
+}
+
+test "a damaged file is either explained or refused" (
+  in_courses: Bool,
+  position: u16,
+  new_byte: u8?,
+) with scenarios {
+  with_tool(() => {
+    (path, text) = if in_courses {
+      ("courses", courses_file)
+    } else {
+      ("applicants", applicants_file)
+    }
+
+    scenarios.write_file(path, damaged(text, position, new_byte))
+    outcome = run_command("explain courses applicants")
+    is_refused = outcome.exit_code == 2
+    expect is_refused or outcome.exit_code == 0
+    expect outcome.stdout.is_empty() == is_refused
+    expect outcome.stderr.is_empty() != is_refused
+  })
+}
