@@ -22,6 +22,8 @@ pub type Verdict =
 
 pub fn compile(requirement: Requirement) -> Checklist {
   claim result.requirement == requirement
+  claim never panics except ["deep recursion"]
+  claim terminates
 
   // Small tests come first, so that they're kept in preference to a large one that says the same.
   var tests = hall.tests_for(requirement)
@@ -47,6 +49,10 @@ pub fn Checklist.failed_tests(self, held: [Grade?]) -> List<Size> {
 // `results` has the results of all the applicant's sittings.
 pub fn Checklist.judge(self, results: [Result]) -> Verdict {
   require results.all(each => each.subject < @requirement.subject_count)
+
+  // Every applicant gets a verdict.
+  claim never panics
+  claim terminates
 
   // A pass comes with a result for each place, and no two of those are in the same subject.
   claim if result is :passed(used) { earns_entry(@requirement.places, results, used) }
@@ -79,10 +85,17 @@ pub fn Checklist.judge(self, results: [Result]) -> Verdict {
     return :rejected(failed)
   }
 
-  :filled(chosen) = matching.fill(@requirement.places, held) else {
+  prove can_fill(@requirement.places, held)
+  outcome = matching.fill(@requirement.places, held)
+  prove every group: List<Bool> { not matching.is_short(@requirement.places, group, held) } by {
+    hall.nothing_is_short(@requirement.places, held, group)
+  }
+
+  :filled(chosen) = outcome else {
     panic("by Hall's theorem, passing every test means that the places can be filled")
   }
 
+  prove every subject in chosen { subject < held.size and held[subject] is not none }
   :passed(chosen.map(subject => Result {
     subject,
     grade: held[subject] else panic("it qualified"),

@@ -24,6 +24,9 @@ pub spec fn has_no_cover(demands: [Demand], open: [Bool], budget: Int) -> Bool {
 
 pub fn find(demands: [Demand], open: [Bool], budget: Int) -> List<Bool>? {
   proved require every demand in demands { demand.helps.size == open.size }
+  claim never panics except ["deep recursion"]
+  claim terminates
+  claim if result is some(picked) { picked.size == open.size }
   claim if result is some(picked) { is_cover(demands, open, budget, picked) }
   claim if result is none { has_no_cover(demands, open, budget) }
 
@@ -43,6 +46,7 @@ pub fn find(demands: [Demand], open: [Bool], budget: Int) -> List<Bool>? {
       if left[i] { open[i] }
     }
 
+    decreases left.count(is_open => is_open)
     invariant if has_no_cover(unmet, left, budget) { has_no_cover(unmet, open, budget) }
 
     proof need_is_within_supply(unmet, left, budget)
@@ -79,7 +83,7 @@ pub fn find(demands: [Demand], open: [Bool], budget: Int) -> List<Bool>? {
 
 // Returns how many more open items help the demand than it needs.
 fn spare(demand: Demand, open: [Bool]) -> Int {
-  proved require demand.helps.size == open.size
+  proved require demand.helps.size == open.size and demand.need > 0
   claim result == supply(demand.helps, open) - demand.need
 
   var count = 0
@@ -93,12 +97,20 @@ fn spare(demand: Demand, open: [Bool]) -> Int {
 // Of the items that help the tightest demand, returns the one that helps the most demands. Any
 // open item would give the right answer, only later.
 fn most_promising(unmet: [Demand], open: [Bool]) -> Size {
-  proved require every demand in unmet { demand.helps.size == open.size }
+  proved require unmet.size > 0 and every demand in unmet {
+    demand.helps.size == open.size and 0 < demand.need <= supply(demand.helps, open)
+  }
+
+  claim never panics
   claim result < open.size and open[result]
 
   tightest = unmet.min_by(demand => spare(demand, open)) else panic("some demand is unmet")
+  prove any item in 0..open.size { open[item] and tightest.helps[item] }
   var best: Size? = none, best_count = 0
   for item, is_open in open {
+    invariant best is not none
+      or (best_count == 0 and every i in 0..item { not (open[i] and tightest.helps[i]) })
+
     if not is_open or not tightest.helps[item] { continue }
     count = unmet.count(demand => demand.helps[item])
     if count > best_count { (best, best_count) = (item, count) }

@@ -137,6 +137,19 @@ proof fn halls_theorem(
   }
 }
 
+pub proof fn nothing_is_short(places: [Place], held: [Grade?], group: [Bool]) {
+  require can_fill(places, held)
+  claim not is_short(places, group, held)
+
+  prove every chosen: List<Subject> {
+    if fills(places, held, chosen) and group.size == places.size {
+      not is_short(places, group, held)
+    }
+  } by {
+    filled_places_are_not_short(places, held, chosen, group)
+  }
+}
+
 // The easy half of the theorem: the subjects in a group's places are enough for that group.
 proof fn filled_places_are_not_short(
   places: [Place],
