@@ -27,9 +27,7 @@ pub fn compile(requirement: Requirement) -> Checklist {
 
   // Small tests come first, so that they're kept in preference to a large one that says the same.
   var tests = hall.tests_for(requirement)
-  spec unsorted = tests
   tests.sort_by(test => test.need)
-  prove every held: List<Grade?> { passes_all(tests, held) == passes_all(unsorted, held) }
   Checklist { requirement, tests: implied.remove(tests, requirement.subject_count) }
 }
 
@@ -77,7 +75,6 @@ pub fn Checklist.judge(self, results: [Result]) -> Verdict {
   held = best_grades(results, @requirement.subject_count)
   failed = @failed_tests(held)
   if not failed.is_empty() {
-    prove not can_fill(@requirement.places, held) by { prove not passes(@tests[failed[0]], held) }
     prove every used: List<Result> { not earns_entry(@requirement.places, results, used) } by {
       best_grades_do_as_well(@requirement.places, results, held, used)
     }
@@ -85,7 +82,6 @@ pub fn Checklist.judge(self, results: [Result]) -> Verdict {
     return :rejected(failed)
   }
 
-  prove can_fill(@requirement.places, held)
   outcome = matching.fill(@requirement.places, held)
   prove every group: List<Bool> { not matching.is_short(@requirement.places, group, held) } by {
     hall.nothing_is_short(@requirement.places, held, group)
@@ -95,7 +91,6 @@ pub fn Checklist.judge(self, results: [Result]) -> Verdict {
     panic("by Hall's theorem, passing every test means that the places can be filled")
   }
 
-  prove every subject in chosen { subject < held.size and held[subject] is not none }
   :passed(chosen.map(subject => Result {
     subject,
     grade: held[subject] else panic("it qualified"),

@@ -30,15 +30,10 @@ pub fn find(demands: [Demand], open: [Bool], budget: Int) -> List<Bool>? {
   claim if result is some(picked) { is_cover(demands, open, budget, picked) }
   claim if result is none { has_no_cover(demands, open, budget) }
 
-  proof need_is_within_budget(demands, open, budget)
   if budget < 0 or demands.any(demand => demand.need > budget) { return none }
   unmet = demands.filter(demand => demand.need > 0)
   proof met_demands_are_idle(demands, unmet, open, budget)
-  if unmet.is_empty() {
-    nothing = List.filled(open.size, false)
-    prove is_cover(unmet, open, budget, nothing)
-    return nothing
-  }
+  if unmet.is_empty() { return List.filled(open.size, false) }
 
   var left = copy open
   loop {
@@ -105,7 +100,6 @@ fn most_promising(unmet: [Demand], open: [Bool]) -> Size {
   claim result < open.size and open[result]
 
   tightest = unmet.min_by(demand => spare(demand, open)) else panic("some demand is unmet")
-  prove any item in 0..open.size { open[item] and tightest.helps[item] }
   var best: Size? = none, best_count = 0
   for item, is_open in open {
     invariant best is not none
@@ -142,27 +136,9 @@ spec fn is_after_picking(demands: [Demand], item: Int, remaining: [Demand]) -> B
   }
 }
 
-proof fn need_is_within_budget(demands: [Demand], open: [Bool], budget: Int) {
-  claim if budget < 0 or any demand in demands { demand.need > budget } {
-    has_no_cover(demands, open, budget)
-  }
-
-  prove every picked: List<Bool> {
-    every demand in demands {
-      supply(demand.helps, picked) <= picked.count(is_picked => is_picked)
-    }
-  }
-}
-
 proof fn need_is_within_supply(demands: [Demand], open: [Bool], budget: Int) {
   claim if any demand in demands { supply(demand.helps, open) < demand.need } {
     has_no_cover(demands, open, budget)
-  }
-
-  prove every picked: List<Bool> {
-    if is_cover(demands, open, budget, picked) {
-      every demand in demands { supply(demand.helps, picked) <= supply(demand.helps, open) }
-    }
   }
 }
 
@@ -171,8 +147,6 @@ proof fn met_demands_are_idle(demands: [Demand], unmet: [Demand], open: [Bool], 
   claim every picked: List<Bool> {
     is_cover(demands, open, budget, picked) == is_cover(unmet, open, budget, picked)
   }
-
-  filter_is(demands, demand => demand.need > 0)
 }
 
 proof fn supply_with(helps: [Bool], picked: [Bool], item: Int, is_picked: Bool) {
@@ -225,11 +199,9 @@ proof fn swap_for_item(
   if every demand in demands { demand.helps[item] or not demand.helps[other] } {
     dropped = if picked[item] { item } else { other }
     others = picked.with_item_at(dropped, false)
-    prove every i, demand in remaining { supply(demand.helps, others) >= demand.need } by {
-      prove supply(demands[i].helps, picked) >= demands[i].need
-      supply_with(demands[i].helps, picked, dropped, false)
-    }
+    prove every i, demand in remaining { supply(demand.helps, others) >= demand.need }
 
+    // This contradicts the `require` that says there's no such cover.
     prove is_cover(remaining, open.with_item_at(item, false), budget - 1, others)
   }
 }

@@ -14,13 +14,7 @@ pub fn tests_for(requirement: Requirement) -> List<Test> {
   }
 
   groups = all_groups(requirement.places.size)
-  var tests = List<Test>()
-  for at, group in groups {
-    invariant tests.size == at
-    invariant every i, test in tests { is_test_of(requirement, groups[i], test) }
-
-    tests.push(test_of(requirement, group))
-  }
+  tests = groups.map(group => test_of(requirement, group))
 
   prove every held: List<Grade?> {
     passes_all(tests, held) == can_fill(requirement.places, held)
@@ -43,7 +37,6 @@ fn all_groups(place_count: Size) -> List<List<Bool>> {
     if group.size == place_count { without_last.has(group) or with_last.has(group) }
   } by {
     prove shorter.has(group[..place_count - 1])
-    prove group == group[..place_count - 1] + [group[place_count - 1]]
   }
 
   without_last + with_last
@@ -63,13 +56,6 @@ fn test_of(requirement: Requirement, group: [Bool]) -> Test {
   var test = Test { need: 0, minimums: List.filled(requirement.subject_count, none) }
   for p, place in requirement.places {
     invariant test.need == range_list(0, p).count(q => group[q])
-    invariant test.minimums.size == requirement.subject_count
-    invariant every s in 0..requirement.subject_count {
-      every grade: Grade? {
-        meets(grade, test.minimums[s])
-          == any q in 0..p { group[q] and meets(grade, requirement.places[q].minimums[s]) }
-      }
-    }
 
     if not group[p] { continue }
     test = Test {
@@ -112,25 +98,18 @@ proof fn halls_theorem(
   claim passes_all(tests, held) == can_fill(requirement.places, held)
 
   places = requirement.places
-  prove every i, test in tests { passes(test, held) == not is_short(places, groups[i], held) } by {
-    count_same(
-      range_list(0, held.size),
-      s => qualifies(test.minimums, held, s),
-      s => serves(places, groups[i], held, s),
-    )
-  }
+  prove every i, test in tests { passes(test, held) == not is_short(places, groups[i], held) }
 
   match matching.fill(places, held) {
     :filled(chosen) => {
+      // The places can be filled, so every test passes.
       prove every group in groups { not is_short(places, group, held) } by {
         filled_places_are_not_short(places, held, chosen, group)
       }
     }
     :short(group) => {
-      prove groups.has(group)
-      prove every chosen: List<Subject> {
-        if fills(places, held, chosen) { false }
-      } by {
+      // This group's test fails, and the places can't be filled in any other way either.
+      prove every chosen: List<Subject> { not fills(places, held, chosen) } by {
         filled_places_are_not_short(places, held, chosen, group)
       }
     }

@@ -28,6 +28,8 @@ pub fn remove(tests: [Test], subject_count: Size) -> List<Test> {
   var kept = copy tests
   for at in reverse 0..tests.size {
     invariant at <= kept.size and every test in kept { test.minimums.size == subject_count }
+
+    // No verdict has changed so far, and each test that was kept stops someone.
     invariant are_equivalent(kept, tests, subject_count)
     invariant every i in at..kept.size { is_needed(kept, i, subject_count) }
 
@@ -35,7 +37,6 @@ pub fn remove(tests: [Test], subject_count: Size) -> List<Test> {
     test = kept.remove(at)
     if caught_only_by(test, kept) is some(held) {
       kept.insert(at, test)
-      prove kept == before
       prove fails_only(kept, at, held)
     } else {
       proof dropping_is_safe(before, at, subject_count)
@@ -169,9 +170,7 @@ proof fn applicant_gives_cover(
   claim passes(test, held)
 
   raised = range_list(0, held.size).map(s => qualifies(test.minimums, held, s))
-  prove raised.count(is_raised => is_raised) == tally(test.minimums, held)
   prove every i, demand in demands { supply(demand.helps, raised) >= demand.need } by {
-    prove is_demand_of(others[i], base, demand) and passes(others[i], held)
     prove every s in 0..base.size {
       if qualifies(others[i].minimums, held, s) {
         qualifies(others[i].minimums, base, s) or (raised[s] and demand.helps[s])
@@ -182,6 +181,7 @@ proof fn applicant_gives_cover(
       <= tally(others[i].minimums, base) + supply(demand.helps, raised)
   }
 
+  // The counted subjects meet every demand but aren't a cover, so they must be over the budget.
   prove not is_cover(demands, open, test.need - 1, raised)
 }
 
@@ -192,16 +192,4 @@ proof fn dropping_is_safe(tests: [Test], at: Int, subject_count: Int) {
   require every i in at + 1..tests.size { is_needed(tests, i, subject_count) }
   claim are_equivalent(tests.without(at), tests, subject_count)
   claim every i in at..tests.size - 1 { is_needed(tests.without(at), i, subject_count) }
-
-  rest = tests.without(at)
-  prove every held: List<Grade?> {
-    passes_all(tests, held) == (passes_all(rest, held) and passes(tests[at], held))
-  }
-
-  prove every i in at..rest.size { is_needed(rest, i, subject_count) } by {
-    prove is_needed(tests, i + 1, subject_count)
-    prove every held: List<Grade?> {
-      if fails_only(tests, i + 1, held) { fails_only(rest, i, held) }
-    }
-  }
 }

@@ -35,8 +35,6 @@ pub fn fill(places: [Place], held: [Grade?]) -> Outcome {
 
   var seating: Seating = List.filled(places.size, none)
   for next in 0..places.size {
-    invariant is_seated(places, held, seating, next, next)
-
     match seat_next(places, held, seating, next) {
       :seated(fuller) => seating = fuller
       :stuck(group) => return :short(group)
@@ -85,7 +83,6 @@ fn seat_next(places: [Place], held: [Grade?], seating: Seating, next: Size) -> P
   ways[next] = seating
   reached[next] = true
   loop {
-    invariant reached.size == places.size and ways.size == places.size and reached[next]
     invariant every p in next + 1..places.size { not reached[p] }
     invariant every p in 0..places.size {
       if reached[p] {
