@@ -17,3 +17,9 @@ test "a subject taken twice keeps its better grade, whichever came first" {
   expect best_grades([credit, failure], 3) == expected
   expect best_grades([failure, credit], 3) == expected
 }
+
+test "a grade meets a minimum exactly when its number is no higher" {
+  (grade, minimum) = (each(Grade.all), each(Grade.all))
+  expect meets(grade, minimum) == (grade.label[1] <= minimum.label[1])
+  expect Grade.from_label(grade.label) == grade
+}

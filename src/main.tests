@@ -176,3 +176,16 @@ test "a damaged file is either explained or refused" (
     expect outcome.stderr.is_empty() != is_refused
   })
 }
+
+const sample_courses: [u8] = embed "../samples/courses.txt"
+const sample_applicants: [u8] = embed "../samples/applicants.txt"
+
+test "each sample applicant passes for one course" with scenarios {
+  with_tool(() => {
+    scenarios.write_file("courses", sample_courses)
+    scenarios.write_file("applicants", sample_applicants)
+    output = run_command("explain courses applicants").stdout
+    passes = output.lines().filter_map(line => line.trim().strip_suffix(": passes"))
+    expect passes.join(", ") == "ND Science Laboratory Technology, ND Accountancy, ND Surveying"
+  })
+}
