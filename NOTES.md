@@ -17,3 +17,19 @@
 5. The tests give the same answer in any order.
 6. No test on a checklist is implied by the others, so a clerk does no needless work.
 7. A misspelled subject or grade is refused, and never silently costs an applicant a place.
+
+## Other rules
+- A file with a mistake is refused whole, with the line where the faulty statement begins, and no
+  checklist or verdict is printed.
+- Every subject on a result slip has to be under `subjects:`, even if no course asks for it. Leave
+  out a result that's absent or withheld.
+- `any subject` includes those that the course's other lines name, though none counts twice. If "two
+  others" has to exclude the sciences, list the ones that are allowed.
+- A course is refused if it asks for nothing, or if nobody could fill its places.
+- Two subjects, lists, courses or applicants can't share a name, nor can two of one applicant's
+  sittings, and a sitting can't have a subject twice. Tell namesakes apart by their exam numbers.
+- An applicant needs at least one sitting, and each file at least one course or applicant.
+- Files are UTF-8. A control character outside a comment is refused, unless it's white space.
+- Tests are numbered from the smallest count up, and `explain` uses the same numbers. Where either
+  would do, several small tests are kept in place of one large one.
+- If the places can be filled in several ways, `explain` shows one, which needn't use the best grades.
