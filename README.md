@@ -61,7 +61,8 @@ Each sitting has a name of your choice, and its results.
       NECO 2026: Mathematics C6, Biology B3, Economics C5
 
 In both files, a line that ends with a comma goes on to the next, a line that begins with `#` is a
-comment, and case and spacing don't matter in names.
+comment, and case and spacing don't matter in names. The name of a course or an applicant has to be
+on one line.
 
 ## What's proved
 

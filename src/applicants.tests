@@ -55,3 +55,13 @@ test "missing parts are refused" {
   expect mistake_in("S: Maths C6") == `1: the file must begin with "applicant:"`
   expect mistake_in("applicant: A") == "1: this applicant has no sittings"
 }
+
+test "a heading that ends with a comma doesn't swallow a sitting that has lost its colon" {
+  expect mistake_in("applicant: Bello,\n# resat\nWAEC Maths C6\nNECO: Fine Art B2")
+    == "1: the applicant's name must be on one line, or line 3 needs a colon"
+}
+
+test "a name can end with a comma if no line is lost by it" {
+  expect read("applicant: Bello,\nWAEC: Maths C6", catalog())
+    == [Applicant { name: "Bello,", results: [Result { subject: 0, grade: :c6 }] }]
+}

@@ -71,3 +71,8 @@ test "a course that nobody could enter is refused" {
   expect mistake_in_course("1 at pass: Physics\n1 at pass: Maths\n2 at credit: Sciences")
     == "3: nobody could enter this course: too few different subjects are on line 4 and line 6"
 }
+
+test "a heading that ends with a comma doesn't swallow a line that has lost its colon" {
+  expect mistake_in("{preamble}course: ND Science,\n1 at credit Maths\n1 at credit: Physics")
+    == "3: the course's name must be on one line, or line 4 needs a colon"
+}

@@ -2,8 +2,8 @@
 // if it ends with a comma. Blank lines and those that begin with # are skipped.
 import unicode
 
-// `line` is where the statement begins. Its text is trimmed, with one space between words.
-pub data Statement { line: Int, head: Text, body: Text }
+// A statement runs from `line` to `last_line`. Its text is trimmed, with one space between words.
+pub data Statement { line: Int, last_line: Int, head: Text, body: Text }
 
 pub data Mistake { line: Int, message: Text }
 
@@ -18,9 +18,10 @@ pub fn read(text: Str) -> List<Statement> {
     }
 
     if content.cut(':') is (head, some(body)) {
-      statements.push(Statement { line, head: head.trim(), body: body.trim() })
+      statements.push(Statement { line, last_line: line, head: head.trim(), body: body.trim() })
     } else if edit statements.last() is some(previous) and previous.body.ends_with(",") {
       previous.body.add(" {content}")
+      previous.last_line = line
     } else {
       fail Mistake { line, message: "expected a colon here, or a comma to end the line before" }
     }
@@ -39,6 +40,13 @@ pub fn sections(take statements: List<Statement>, keyword: Str) -> Sections {
   var sections = Sections {}, names = Set<Text>()
   for statement in take statements {
     if key(statement.head) == keyword {
+      // A name can be anything, so nothing else would notice a line that had lost its colon.
+      if statement.last_line != statement.line {
+        fail statement.mistake(
+          "the {keyword}'s name must be on one line, or line {statement.last_line} needs a colon"
+        )
+      }
+
       if statement.body.is_empty() { fail statement.mistake("the {keyword} needs a name") }
       if not names.add(key(statement.body)) {
         fail statement.mistake("an earlier {keyword} is also called \"{statement.body}\"")

@@ -1,13 +1,13 @@
 test "statements keep their line numbers, past comments and blank lines" {
   expected: List<Statement> = [
-    Statement { line: 2, head: "a b", body: "c: d" },
-    Statement { line: 4, head: "e", body: "f, g, h" },
+    Statement { line: 2, last_line: 2, head: "a b", body: "c: d" },
+    Statement { line: 4, last_line: 6, head: "e", body: "f, g, h" },
   ]
   expect read("# note\n  a \t b :c: d\n\ne: f,\n  # note\n  g, h") == expected
 }
 
 test "a file from a Windows editor reads the same" {
-  expect read("\u{feff}a:\u{a0}b,\r\nc\r\n") == read("a: b, c")
+  expect read("\u{feff}a:\u{a0}b,\r\nc\r\n") == read("a: b,\nc")
 }
 
 test "a line needs a colon, unless it follows a comma" {
