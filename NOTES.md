@@ -30,6 +30,8 @@
   sittings, and a sitting can't have a subject twice. Tell namesakes apart by their exam numbers.
 - An applicant needs at least one sitting, and each file at least one course or applicant.
 - Files are UTF-8. A control character outside a comment is refused, unless it's white space.
+- Lines end with LF or CR LF. Any other line break with text on both sides, such as a lone CR, is
+  refused, even in a comment.
 - Tests are numbered from the smallest count up, and `explain` uses the same numbers. Where either
   would do, several small tests are kept in place of one large one.
 - If the places can be filled in several ways, `explain` shows one, which needn't use the best grades.

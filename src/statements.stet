@@ -11,6 +11,10 @@ pub fn read(text: Str) -> List<Statement> {
   var statements = List<Statement>()
   for index, raw in text.lines() {
     line = index + 1
+    if unicode.trim(raw).chars.any(char => is_line_break(char)) {
+      fail Mistake { line, message: "this line has a line break in it that isn't LF or CR LF" }
+    }
+
     content = unicode.words(raw).join(" ")
     if content.is_empty() or content.starts_with("#") { continue }
     if content.chars.any(char => char.is_unsafe_to_print()) {
@@ -28,6 +32,12 @@ pub fn read(text: Str) -> List<Statement> {
   }
 
   statements
+}
+
+// An editor may start a new line at any of these. If one were read as a space, the line after it
+// would be lost in a name or a comment.
+fn is_line_break(char: Char) -> Bool {
+  char is '\r' | '\u{b}' | '\u{c}' | '\u{85}' | '\u{2028}' | '\u{2029}'
 }
 
 pub data Sections { preamble: List<Statement> = [], named: List<Section> = [] }

@@ -17,6 +17,15 @@ test "a line needs a colon, unless it follows a comma" {
 
 test "a terminal escape is refused" { expect read("a: \u{1b}[2J") fails Mistake { line: 1, .. } }
 
+test "an unusual line break can't hide a line in a name or a comment" {
+  line_break = each("\r", "\u{b}", "\u{c}", "\u{85}", "\u{2028}", "\u{2029}")
+  before = each("course: X", "# note")
+  expect read("a: b\n{before}{line_break}1 at credit: Maths") fails Mistake { line: 2, .. }
+
+  // At either end of a line, it hides nothing.
+  expect read("{line_break}a: b{line_break}\r\n") == read("a: b")
+}
+
 test "a list can't have an empty item" {
   expect read("a: b , c d")[0].items().join("|") == "b|c d"
   statement = read(each("a:", "a: b,", "a: b,,c", "a: b,\nc: d"))[0]
