@@ -13,7 +13,20 @@ pub table Grade | label: Str {
   f9            | "F9"
 }
 
-pub fn Grade.from_label(label: Str) -> Grade? { Grade.from_name(label.lower_ascii()) }
+// A grade's number on a result slip, where 1 is the best. It doesn't depend on the table's order.
+spec fn number_of(grade: Grade) -> Int { Int(grade.label[1]) - '0' }
+
+// Each grade is printed as itself.
+claim every grade: Grade { grade.label.lower_ascii() == grade.name }
+
+pub fn Grade.from_label(label: Str) -> Grade? {
+  // A grade is read from its own label, in either case, and from nothing else.
+  claim every grade: Grade {
+    (result == grade) == (label.lower_ascii() == grade.label.lower_ascii())
+  }
+
+  Grade.from_name(label.lower_ascii())
+}
 
 // Subjects are numbered from 0. A list of grades has an item for each subject, which is none where
 // an applicant has no result, or where a place or a test doesn't accept the subject.
@@ -27,7 +40,14 @@ pub fn meets(held: Grade?, minimum: Grade?) -> Bool {
   held is some(grade) and minimum is some(worst) and Int(grade) <= Int(worst)
 }
 
-// Every other claim relies on `meets`, so these tie it to the meanings of a credit and a pass.
+// Every other claim relies on `meets`, so these tie it to the order of the nine grades, and to the
+// meanings of a credit and a pass.
+claim every grade: Grade {
+  every minimum: Grade {
+    meets(grade, minimum) == (number_of(grade) <= number_of(minimum))
+  }
+}
+
 claim every grade: Grade {
   meets(grade, :c6) == (grade is :a1 | :b2 | :b3 | :c4 | :c5 | :c6)
 }
