@@ -1,0 +1,150 @@
+// Draws a pair of input files, along with what they're meant to say. It uses every form that
+// README.md describes, and calls none of the program's code.
+import random { Rng }
+import ./grades { Grade, Result, Subject }
+import ./model { model_admits }
+import ./requirement { Place }
+
+pub data Intake {
+  subjects: List<Text>,
+  courses: List<DrawnCourse>,
+  applicants: List<DrawnApplicant>,
+  courses_file: Text,
+  applicants_file: Text,
+}
+
+pub data DrawnCourse { name: Text, lines: List<Line> }
+
+// `head` and `items` are the line's own words, and `place` is what it asks for `count` times.
+pub data Line { head: Text, items: List<Text>, count: Size, place: Place }
+
+pub data DrawnApplicant { name: Text, results: List<Result> }
+
+// A subject, a named list or "any subject".
+data Term { name: Text, subjects: List<Subject> }
+
+// Some are part of another name, and they're long enough to make the printed lists wrap.
+const subject_names: List<Text> = [
+  "Mathematics",
+  "Further Mathematics",
+  "English",
+  "Literature in English",
+  "Èdè Yorùbá",
+  "Physics",
+  "Christian Religious Studies",
+  "Paper B2",
+]
+
+const list_names: List<Text> = ["Sciences", "Group 2", "Mathematics and Arts"]
+const course_names: List<Text> = ["ND Science", "ND Science, Part Time", "HND Art,"]
+const applicant_names: List<Text> = ["Musa Bello", "Bello,", "Ọláolúwa, Adé", "Musa"]
+
+pub fn DrawnCourse.places(self) -> List<Place> {
+  @lines.flat_map(line => List.filled(line.count, line.place))
+}
+
+pub fn Intake.has_impossible_course(self) -> Bool {
+  perfect = List.filled(@subjects.size, some(Grade.a1))
+  @courses.any(course => not model_admits(course.places(), perfect))
+}
+
+pub fn draw(seed: u64) -> Intake {
+  var writer = Writer { rng: random.new(seed) }
+  subjects = writer.some_of(subject_names, subject_names.size)
+  writer.statement("subjects", subjects)
+
+  var terms = List.filled_by(subjects.size, s => Term { name: subjects[s], subjects: [s] })
+  terms.push(Term { name: "any subject", subjects: List.filled_by(subjects.size, s => s) })
+  for name in list_names[..writer.rng.below(list_names.size + 1)] {
+    members = writer.some_of(terms, 3)
+    writer.statement("List {name}", members.map(term => term.name))
+    terms.push(Term { name, subjects: members.flat_map(term => term.subjects) })
+  }
+
+  var courses = List<DrawnCourse>()
+  for name in writer.some_of(course_names, 3) {
+    courses.push(writer.course(name, terms, subjects.size))
+  }
+
+  courses_file = replace(edit writer.text, "")
+  var applicants = List<DrawnApplicant>()
+  for name in writer.some_of(applicant_names, 4) {
+    applicants.push(writer.applicant(name, subjects))
+  }
+
+  Intake { subjects, courses, applicants, courses_file, applicants_file: writer.text }
+}
+
+type Writer { rng: Rng, text: Text = "" }
+
+// Has at most six places, so that the model can try every way to fill them.
+fn Writer.course(edit self, name: Str, terms: [Term], subject_count: Size) -> DrawnCourse {
+  @statement("course", [name])
+  var lines = List<Line>(), room = min(1 + @rng.below(6), subject_count)
+  while room > 0 {
+    named = @some_of(terms, 4)
+    subjects = Set.of(named.flat_map(term => term.subjects))
+    count = 1 + @rng.below(min(room, subjects.size))
+    (word, minimum) = @minimum()
+    head = @any_case("{count} at {word}")
+    items = named.map(term => @any_case(term.name))
+    minimums =
+      List.filled_by(subject_count, s => if subjects.has(s) { some(minimum) } else { none })
+    @statement(head, items)
+    lines.push(Line { head, items, count, place: Place { minimums } })
+    room -= count
+  }
+
+  DrawnCourse { name, lines }
+}
+
+fn Writer.minimum(edit self) -> (Text, Grade) {
+  grade = @grade()
+  match @rng.below(4) {
+    0 => ("credit", :c6)
+    1 => ("pass", :e8)
+    else => (grade.label, grade)
+  }
+}
+
+fn Writer.applicant(edit self, name: Str, subjects: [Text]) -> DrawnApplicant {
+  @statement(@any_case("applicant"), [name])
+  var results = List<Result>()
+  for sitting in @some_of<Text>(["WAEC 2025", "NECO 2025", "WAEC 2026"], 3) {
+    taken = @some_of(List.filled_by(subjects.size, s => s), subjects.size)
+    slip = taken.map(subject => Result { subject, grade: @grade() })
+    @statement(sitting, slip.map(each => @any_case("{subjects[each.subject]} {each.grade.label}")))
+    results.append(slip)
+  }
+
+  DrawnApplicant { name, results }
+}
+
+// Writes a statement with untidy spacing, and sometimes on several lines.
+fn Writer.statement(edit self, head: Str, items: [Text]) {
+  var text = "{head}{@one_of([":", ": ", " : "])}"
+  for at, item in items {
+    if at > 0 {
+      text.add(@one_of([", ", ",", " , ", ",\n  ", ",\r\n\n# and\n"]))
+    }
+
+    text.add(item.replace(" ", @one_of([" ", " ", "  ", "\t", "\u{a0}"])))
+  }
+
+  @text.add(@one_of(["", "  ", "\t", "\n", "  # course: Old\n"]) + text + @one_of(["\n", " \r\n"]))
+}
+
+fn Writer.any_case(edit self, text: Str) -> Text {
+  @one_of([text, text.lower_ascii(), text.upper_ascii()])
+}
+
+fn Writer.grade(edit self) -> Grade { Grade.all[@rng.below(9)] }
+fn Writer.one_of(edit self, choices: [Text]) -> Text { choices[@rng.below(choices.size)] }
+
+// Returns from 1 to `most` of the items, in any order.
+fn Writer.some_of<T: Copy + Owned>(edit self, items: [T], most: Int) -> List<T> {
+  var chosen = copy items
+  @rng.shuffle(edit chosen)
+  chosen.truncate(1 + @rng.below(most))
+  chosen
+}

@@ -1,0 +1,64 @@
+// Reads drawn files, as they are and with one slip of the keyboard.
+import ./applicants
+import ./courses
+import ./drawn { Intake }
+import ./statements { Mistake }
+
+test "drawn files are read as they were meant" (seed: u64) {
+  intake = drawn.draw(seed)
+  if intake.has_impossible_course() {
+    expect courses.read(intake.courses_file) fails mistake
+      and mistake.message.starts_with("nobody could enter")
+    return
+  }
+
+  catalog = courses.read(intake.courses_file)
+  expect catalog.subjects == intake.subjects
+  expect catalog.courses.map(course => (course.name, course.requirement.places))
+    == intake.courses.map(course => (course.name, course.places()))
+  expect applicants.read(intake.applicants_file, catalog).map(each => (each.name, each.results))
+    == intake.applicants.map(each => (each.name, each.results))
+}
+
+// Returns a copy of the file for each line that `change` alters, other than the comments.
+fn with_each_line(file: Str, change: fn(Str) -> Text) -> List<Text> {
+  lines = file.lines().map(line => "{line}")
+  var copies = List<Text>()
+  for at, line in lines {
+    var changed = copy lines
+    changed[at] = change(line)
+    if changed[at] != line and not line.trim().starts_with("#") { copies.push(changed.join("\n")) }
+  }
+
+  copies
+}
+
+fn expect_refusals(intake: Intake, change: fn(Str) -> Text) {
+  if intake.has_impossible_course() { return }
+  catalog = courses.read(intake.courses_file)
+  for file in with_each_line(intake.applicants_file, change) {
+    expect applicants.read(file, catalog) fails Mistake { .. }
+  }
+
+  for file in with_each_line(intake.courses_file, change) {
+    // A slip under "subjects:" only makes another subject, since that's where they're spelled.
+    if statements.read(file) returns changed
+        and changed[0].items().join(",") != intake.subjects.join(",") {
+      continue
+    }
+
+    expect courses.read(file) fails Mistake { .. }
+  }
+}
+
+test "a file is refused if any line loses its colon" (seed: u64) {
+  expect_refusals(drawn.draw(seed), line => line.replace(":", " "))
+}
+
+test "a file is refused if the last subject or grade on any line is misspelled" (seed: u64) {
+  expect_refusals(drawn.draw(seed), line => {
+    is_heading = ["course", "applicant"].any(word => line.trim().lower_ascii().starts_with(word))
+    if is_heading or line.is_blank() { return line }
+    if line.trim_end().strip_suffix(",") is some(rest) { "{rest}x," } else { "{line.trim_end()}x" }
+  })
+}
