@@ -1,95 +1,201 @@
-// Plays a clerk who has only the printed page. The proofs stop at the data, so these tests cover
-// reading the files and wording the output.
+// Plays a clerk who has only the printed checklists, and who checks every line that `explain`
+// prints against them. The proofs stop short of the printed pages, so this covers their wording.
 import server/scenarios { run_command }
-import ./grades { Grade }
+import ./checklist
+import ./counting { Test }
+import ./drawn { DrawnApplicant, DrawnCourse }
+import ./grades { Grade, best_grades }
 import ./main as program
-import ./model { Level, Row, grade_of, model_admits }
-import ./requirement { Place }
+import ./model { model_admits }
+import ./requirement { Requirement }
 
-const names: List<Text> = ["Maths", "Physics", "Fine Art", "Yoruba", "Civic Education"]
+// The lines that are still to be read.
+type Page { lines: Deque<Text> }
 
-type Count = Int where 1 <= it <= 2
-type Minimum = Level where it is not :absent
-data Line { count: Count, minimum: Minimum, listed: [Bool; 5] } where listed.has(true)
-type Lines = List<Line> where 1 <= it.size <= 4
-
-fn label_of(level: Level) -> Text { grade_of(level)?.label else "F9" }
-
-fn courses_file(lines: [Line]) -> Text {
-  var text = "subjects: {names.join(", ")}\ncourse: X\n"
-  for line in lines {
-    listed = names.filter(name => names.find(name) is some(s) and line.listed[s])
-    text.add("{line.count} at {label_of(line.minimum)}: {listed.join(", ")}\n")
+// Leaves out the blank lines and the indents, and joins each list that was wrapped.
+fn Page.new(printed: Str) -> Page {
+  var lines = List<Text>()
+  for line in printed.lines() {
+    if line.starts_with(" ") and not line.has(':') and edit lines.last() is some(wrapped) {
+      wrapped.add(" {line.trim()}")
+    } else if not line.is_empty() {
+      lines.push(line.trim())
+    }
   }
 
-  text
+  var page = Page { lines: Deque() }
+  for line in take lines { page.lines.push_back(line) }
+  page
 }
 
-fn applicants_file(sittings: [Row]) -> Text {
-  var text = "applicant: A\n"
-  for at, sitting in sittings {
-    results = List.filled_by(5, s => "{names[s]} {label_of(sitting.levels[s])}")
-    text.add("Sitting {at}: {results.join(", ")}\n")
+fn Page.expect_line(edit self, line: Str) { expect @lines.pop_front() == line }
+
+// Reads the next line if it begins with `start`, and returns the rest of it.
+fn Page.line_after(edit self, start: Str) -> Text? {
+  rest: Text = try (try @lines.first()).strip_prefix(start)
+  _ = @lines.pop_front()
+  rest
+}
+
+// Reads a line such as "Counted: a, b", which is left out if it has no items.
+fn Page.list(edit self, label: Str) -> List<Text> {
+  items = @line_after("{label}: ") else return []
+  items.split_text(", ").list().map(item => "{item}")
+}
+
+// Reads the list under a test.
+fn Page.minimums(edit self, subjects: [Text]) -> List<Grade?> {
+  var minimums: List<Grade?> = List.filled(subjects.size, none)
+  for grade in Grade.all {
+    for name in @list(if grade.label == "A1" { "A1" } else { "{grade.label} or better" }) {
+      subject = subjects.find(name) else panic("a list has only subjects")
+      expect minimums[subject] is none
+      minimums[subject] = grade
+    }
   }
 
-  text
+  minimums
 }
 
-fn places_in(lines: [Line]) -> List<Place> {
-  lines.flat_map(line => {
-    minimums = line.listed.map(is_listed => if is_listed { grade_of(line.minimum) } else { none })
-    List.filled(line.count, Place { minimums })
-  })
+fn Page.checklist(edit self, course: Str, subjects: [Text]) -> List<Test> {
+  @expect_line(course)
+  @expect_line("A subject may count in several tests, but only once in each, at its best grade.")
+  @expect_line("Do the tests in any order. The applicant passes only if every box is ticked.")
+  var boxes = List<Test>()
+  while @line_after("[ ] Test {boxes.size + 1}: at least ") is some(rest) {
+    need = rest.trim_suffix(" from this list").to_int() else panic("a count is a number")
+    boxes.push(Test { need, minimums: @minimums(subjects) })
+  }
+
+  boxes
 }
 
-// Returns a "Fails test" line for each box that can't be ticked. `best` is in the order of `names`.
-fn apply_page(page: Str, best: [Level]) -> List<Text> {
-  var failures = List<Text>()
-  for box in page.replace(",\n        ", ", ").split_text("[ ] Test ").list()[1..] {
-    rows = box.trim().lines()
-    [number, "at", "least", need, "from", "this", "list"] =
-      rows[0].words().list() else panic("a box begins with its number and its count")
-    var count = 0
-    for row in rows[1..] {
-      (label, some(list)) = row.trim().cut(':') else panic("a row has a grade and a list")
-      for name in list.split(',') {
-        subject = names.find(name.trim()) else panic("a list has only subjects")
-        if label_of(best[subject]) <= label[..2] { count += 1 }
+fn is_good_enough(held: Grade?, minimum: Grade?) -> Bool {
+  held is some(grade) and minimum is some(worst) and grade.label <= worst.label
+}
+
+// What the clerk knows of an applicant: their best grade in each subject.
+data Slips { subjects: List<Text>, best: List<Grade?> }
+
+// Returns "Physics B3" for each subject that the applicant took, and that `is_wanted`.
+fn Slips.graded(self, is_wanted: fn(Int) -> Bool) -> List<Text> {
+  var items = List<Text>()
+  for s, best in @best {
+    if best is some(grade) and is_wanted(s) { items.push("{@subjects[s]} {grade.label}") }
+  }
+
+  items
+}
+
+fn Slips.counted(self, minimums: [Grade?]) -> List<Text> {
+  @graded(s => is_good_enough(@best[s], minimums[s]))
+}
+
+fn Page.heading(edit self, applicant: DrawnApplicant, subjects: [Text]) -> Slips {
+  var best = List<Grade?>(), items = List<Text>()
+  for subject, name in subjects {
+    taken = applicant.results.filter(each => each.subject == subject)
+    best.push(taken.min_by(each => each.grade.label)?.grade)
+    grade = best[subject] else continue
+    note = if taken.size == 1 { "" } else { " (best of {taken.size} sittings)" }
+    items.push("{name} {grade.label}{note}")
+  }
+
+  @expect_line(applicant.name)
+  expect @list("Grades") == items
+  Slips { subjects, best }
+}
+
+// Each of the course's lines is filled by as many results as it asks for, and none is used twice.
+fn Page.expect_pass(edit self, course: DrawnCourse, slips: Slips) {
+  @expect_line("{course.name}: passes")
+  var used = Set<Text>()
+  for line in course.lines {
+    expect @list(line.head) == line.items
+    filled_by = @list("Filled by")
+    expect filled_by.size == line.count
+    for item in filled_by {
+      expect slips.counted(line.place.minimums).has(item)
+      is_unused = used.add(item)
+      expect is_unused
+    }
+  }
+}
+
+// Each box that the clerk couldn't tick is named, with its list and what the clerk counted.
+fn Page.expect_rejection(edit self, course: DrawnCourse, boxes: [Test], slips: Slips) {
+  @expect_line("{course.name}: rejected")
+  for at, box in boxes {
+    counted = slips.counted(box.minimums)
+    if counted.size >= box.need { continue }
+    @expect_line(
+      "Fails test {at + 1}: needs at least {box.need} from this list, and has {counted.size}"
+    )
+    expect @minimums(slips.subjects) == box.minimums
+    expect @list("Counted") == counted
+    expect @list("Grade too low") == slips.graded(
+      s => box.minimums[s] is not none and not is_good_enough(slips.best[s], box.minimums[s])
+    )
+  }
+}
+
+fn expect_pages(intake: drawn.Intake, selection: Str, courses: [DrawnCourse]) {
+  var checklists = Page(run_command("checklist courses {selection}").stdout)
+  var all_boxes = List<List<Test>>()
+  for course in courses {
+    boxes = checklists.checklist(course.name, intake.subjects)
+    requirement = Requirement { subject_count: intake.subjects.size, places: course.places() }
+    expect boxes == checklist.compile(requirement).tests
+    expect boxes.map(box => box.need).is_sorted()
+    all_boxes.push(boxes)
+  }
+
+  var explained = Page(run_command("explain courses applicants {selection}").stdout)
+  for applicant in intake.applicants {
+    slips = explained.heading(applicant, intake.subjects)
+    for c, course in courses {
+      is_ticked = all_boxes[c].all(box => slips.counted(box.minimums).size >= box.need)
+      expect is_ticked == model_admits(course.places(), slips.best)
+      if is_ticked {
+        explained.expect_pass(course, slips)
+      } else {
+        explained.expect_rejection(course, all_boxes[c], slips)
       }
     }
-
-    if count < (need.to_int() else panic("a count is a number")) {
-      failures.push("Fails test {number} needs at least {need} from this list, and has {count}")
-    }
   }
 
-  failures
+  expect checklists.lines.is_empty() and explained.lines.is_empty()
 }
 
-test "the printed checklist and the explanation both agree with the model" (
-  lines: Lines,
-  first: Row,
-  second: Row,
-) with scenarios {
-  places = places_in(lines)
-  best = List.filled_by(5, s => Level.all[max(Int(first.levels[s]), Int(second.levels[s]))])
-  files = [
-    ("courses", courses_file(lines).into_bytes()),
-    ("applicants", applicants_file([first, second]).into_bytes()),
-  ]
-  scenarios.run(program.main, autostart: false, files: files.map(f => (f.0, f.1[..])), () => {
-    checklist = run_command("checklist courses")
-    if not model_admits(places, List.filled(5, some(Grade.a1))) {
-      expect checklist.exit_code == 2 and checklist.stderr.contains("nobody could enter")
+test "the printed checklist and the explanation both agree with the model" (seed: u64)
+    with scenarios {
+  intake = drawn.draw(seed)
+  files = [("courses", intake.courses_file.bytes), ("applicants", intake.applicants_file.bytes)]
+  scenarios.run(program.main, autostart: false, files: files, () => {
+    if intake.has_impossible_course() {
+      refusal = run_command("checklist courses")
+      expect refusal.exit_code == 2 and refusal.stderr.contains("nobody could enter")
       return
     }
 
-    failures = apply_page(checklist.stdout, best)
-    expect failures.is_empty() == model_admits(places, best.map(level => grade_of(level)))
-
-    explained =
-      run_command("explain courses applicants").stdout.lines().map(line => "{line.trim()}")
-    expect explained.has(if failures.is_empty() { "X: passes" } else { "X: rejected" })
-    expect explained.filter(line => line.starts_with("Fails")) == failures
+    expect_pages(intake, "", intake.courses)
+    last = intake.courses[intake.courses.size - 1]
+    expect_pages(intake, "--course '{last.name}'", [last])
   })
+}
+
+test "the drawn files have plenty of passes, rejections and impossible courses" {
+  var passes = 0, rejections = 0, impossible = 0
+  for seed in 0..100 {
+    intake = drawn.draw(u64(seed))
+    if intake.has_impossible_course() {
+      impossible += 1
+      continue
+    }
+
+    held = best_grades(intake.applicants[0].results, intake.subjects.size)
+    if model_admits(intake.courses[0].places(), held) { passes += 1 } else { rejections += 1 }
+  }
+
+  expect passes >= 20 and rejections >= 20 and impossible >= 3
 }

@@ -84,7 +84,8 @@ fn Writer.course(edit self, name: Str, terms: [Term], subject_count: Size) -> Dr
   while room > 0 {
     named = @some_of(terms, 4)
     subjects = Set.of(named.flat_map(term => term.subjects))
-    count = 1 + @rng.below(min(room, subjects.size))
+    most = if @rng.chance(0.05) { room } else { min(room, subjects.size) }  // rarely too many
+    count = 1 + @rng.below(most)
     (word, minimum) = @minimum()
     head = @any_case("{count} at {word}")
     items = named.map(term => @any_case(term.name))
