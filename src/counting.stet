@@ -20,6 +20,11 @@ pub spec fn passes_all(tests: [Test], held: [Grade?]) -> Bool {
 pub fn Test.counted(self, held: [Grade?]) -> List<Subject> {
   claim result.size == tally(@minimums, held)
   claim every subject in result { qualifies(@minimums, held, subject) }
+  claim every subject in 0..held.size {
+    if qualifies(@minimums, held, subject) { result.has(subject) }
+  }
+
+  claim result.all_distinct(subject => subject)
 
   var counted = List<Subject>()
   for subject in 0..held.size {

@@ -1,9 +1,10 @@
 // Words the checklists and the verdicts for a clerk.
 import ./applicants { Applicant }
 import ./checklist { Checklist }
-import ./counting { Test }
+import ./counting { Test, tally }
 import ./courses { Course }
-import ./grades { Grade, Result, best_grades, meets }
+import ./grades { Grade, Result, Subject, best_grades, meets }
+import ./requirement { can_fill }
 
 const page_width = 80
 
@@ -32,17 +33,29 @@ pub fn applicant_heading(applicant: Applicant, subjects: [Text]) -> Text {
   "{applicant.name}\n{listing(2, "Grades", items)}"
 }
 
-// `checklist` is the one that was compiled for `course`.
 pub fn explanation(
   course: Course,
   checklist: Checklist,
   results: [Result],
   subjects: [Text],
 ) -> Text {
+  // The checklist is the one that was compiled for this course.
+  proved require checklist.requirement == course.requirement
+
+  // The first line says "passes" if the applicant can fill the course's places, or else "rejected".
+  claim if can_fill(
+    course.requirement.places,
+    best_grades(results, course.requirement.subject_count),
+  ) {
+    result.starts_with("  {course.name}: passes\n")
+  } else {
+    result.starts_with("  {course.name}: rejected\n")
+  }
+
   match checklist.judge(results) {
     :passed(used) => "  {course.name}: passes\n{filled_places(course, used, subjects)}"
     :rejected(failed) => {
-      held = best_grades(results, subjects.size)
+      held = best_grades(results, course.requirement.subject_count)
       reasons = failed.map(at => failure(at + 1, checklist.tests[at], held, subjects))
       "  {course.name}: rejected\n{reasons.join("")}"
     }
@@ -63,18 +76,32 @@ fn filled_places(course: Course, used: [Result], subjects: [Text]) -> Text {
 }
 
 fn failure(number: Int, test: Test, held: [Grade?], subjects: [Text]) -> Text {
-  var counted = List<Text>(), too_low = List<Text>()
+  // The test really failed, and the number that's printed is the one that it was judged by.
+  proved require tally(test.minimums, held) < test.need
+  spec count = tally(test.minimums, held)
+  claim result.starts_with(
+    "    Fails test {number}: needs at least {test.need} from this list, and has {count}\n"
+  )
+
+  counted = test.counted(held)
+  var too_low = List<Subject>()
   for subject, minimum in test.minimums {
-    if minimum is not none and held[subject] is some(grade) {
-      item = graded(Result { subject, grade }, subjects)
-      if meets(grade, minimum) { counted.push(item) } else { too_low.push(item) }
+    if minimum is not none and held[subject] is some(grade) and not meets(grade, minimum) {
+      too_low.push(subject)
     }
   }
 
   "    Fails test {number}: needs at least {test.need} from this list, and has {counted.size}\n"
     + test_list(test, subjects)
-    + listing(6, "Counted", counted)
-    + listing(6, "Grade too low", too_low)
+    + listing(6, "Counted", with_grades(counted, held, subjects))
+    + listing(6, "Grade too low", with_grades(too_low, held, subjects))
+}
+
+fn with_grades(taken: [Subject], held: [Grade?], subjects: [Text]) -> List<Text> {
+  taken.map(subject => {
+    grade = held[subject] else panic("the applicant took this subject")
+    graded(Result { subject, grade }, subjects)
+  })
 }
 
 fn graded(result: Result, subjects: [Text]) -> Text {
