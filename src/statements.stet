@@ -47,8 +47,13 @@ pub data Section { heading: Statement, contents: List<Statement> }
 
 // Starts a section at each statement whose head is `keyword`. No two may have the same name.
 pub fn sections(take statements: List<Statement>, keyword: Str) -> Sections {
+  // No statement is lost, repeated or moved, and the sections start at just the headings.
+  claim if succeeds { are_sections_of(result, old statements, keyword) }
+
   var sections = Sections {}, names = Set<Text>()
-  for statement in take statements {
+  for at, statement in take statements {
+    invariant are_sections_of(sections, (old statements)[..at], keyword)
+
     if key(statement.head) == keyword {
       // A name can be anything, so nothing else would notice a line that had lost its colon.
       if statement.last_line != statement.line {
@@ -71,6 +76,17 @@ pub fn sections(take statements: List<Statement>, keyword: Str) -> Sections {
   }
 
   sections
+}
+
+pub spec fn are_sections_of(sections: Sections, statements: [Statement], keyword: Str) -> Bool {
+  sections.preamble + sections.named.flat_map(section => [section.heading] + section.contents)
+      == statements
+    and (every statement in sections.preamble { key(statement.head) != keyword })
+    and every section in sections.named {
+      key(section.heading.head) == keyword
+        and section.heading.last_line == section.heading.line
+        and every statement in section.contents { key(statement.head) != keyword }
+    }
 }
 
 pub fn Statement.mistake(self, message: Str) -> Mistake { Mistake { line: @line, message } }
