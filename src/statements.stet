@@ -8,14 +8,22 @@ pub data Statement { line: Int, last_line: Int, head: Text, body: Text }
 pub data Mistake { line: Int, message: Text }
 
 pub fn read(text: Str) -> List<Statement> {
+  // No line is lost or read twice, and each statement says just what its own lines do.
+  claim if succeeds { are_statements_of(result, text.lines()) }
+
   var statements = List<Statement>()
   for index, raw in text.lines() {
+    invariant are_statements_up_to(statements, text.lines(), index)
+    invariant if statements.last() is some(latest) {
+      every at in latest.last_line..index { is_skipped(text.lines()[at]) }
+    }
+
     line = index + 1
     if unicode.trim(raw).chars.any(char => is_line_break(char)) {
       fail Mistake { line, message: "this line has a line break in it that isn't LF or CR LF" }
     }
 
-    content = unicode.words(raw).join(" ")
+    content = single_spaced(raw)
     if content.is_empty() or content.starts_with("#") { continue }
     if content.chars.any(char => char.is_unsafe_to_print()) {
       fail Mistake { line, message: "this line has an invisible control character" }
@@ -24,14 +32,69 @@ pub fn read(text: Str) -> List<Statement> {
     if content.cut(':') is (head, some(body)) {
       statements.push(Statement { line, last_line: line, head: head.trim(), body: body.trim() })
     } else if edit statements.last() is some(previous) and previous.body.ends_with(",") {
+      spec before = previous
       previous.body.add(" {content}")
       previous.last_line = line
+      proof line_continues(before, previous, text.lines())
     } else {
       fail Mistake { line, message: "expected a colon here, or a comma to end the line before" }
     }
   }
 
   statements
+}
+
+pub spec fn are_statements_of(statements: [Statement], lines: [Str]) -> Bool {
+  are_statements_up_to(statements, lines, lines.size)
+}
+
+// The statements follow one another, and only skipped lines are left out of the first `end`.
+spec fn are_statements_up_to(statements: [Statement], lines: [Str], end: Int) -> Bool {
+  end <= lines.size
+    and (every statement in statements {
+      statement.last_line <= end and is_written_in(statement, lines)
+    })
+    and (every i in 1..statements.size { statements[i - 1].last_line < statements[i].line })
+    and every at in 0..end {
+      is_skipped(lines[at]) or any each in statements { each.line <= at + 1 <= each.last_line }
+    }
+}
+
+spec fn is_written_in(statement: Statement, lines: [Str]) -> Bool {
+  opaque
+  1 <= statement.line <= statement.last_line <= lines.size
+    and not is_skipped(lines[statement.line - 1])
+    and single_spaced(lines[statement.line - 1]).cut(':') is (head, some(body))
+    and statement.head == head.trim()
+    and statement.body
+      == body.trim()
+        + lines[statement.line..statement.last_line].flat_map(line => continuation(line))
+    and every at in statement.line..statement.last_line { not continuation(lines[at]).has(':') }
+}
+
+spec fn continuation(line: Str) -> [u8] {
+  if is_skipped(line) { [] } else { " " + single_spaced(line) }
+}
+
+spec fn is_skipped(line: Str) -> Bool {
+  single_spaced(line).size == 0 or single_spaced(line).starts_with("#")
+}
+
+proof fn line_continues(before: Statement, after: Statement, lines: [Str]) {
+  require is_written_in(before, lines), before.last_line < after.last_line <= lines.size
+  require 0 <= before.last_line, after.line == before.line, after.head == before.head
+  require every at in before.last_line..after.last_line - 1 { is_skipped(lines[at]) }
+  require after.body == before.body + continuation(lines[after.last_line - 1])
+  require not continuation(lines[after.last_line - 1]).has(':')
+  claim is_written_in(after, lines)
+
+  earlier = lines[before.line..before.last_line]
+  skipped = lines[before.last_line..after.last_line - 1]
+  last = lines[after.last_line - 1]
+  prove skipped.flat_map(line => continuation(line)) == []
+  prove lines[after.line..after.last_line] == earlier + skipped + [last]
+  flat_map_join(earlier, skipped, line => continuation(line))
+  flat_map_join(earlier + skipped, [last], line => continuation(line))
 }
 
 // An editor may start a new line at any of these. If one were read as a space, the line after it
@@ -102,4 +165,6 @@ pub fn Statement.items(self) -> List<Str> {
 }
 
 // Names that differ only in case or spacing have the same key.
-pub fn key(name: Str) -> Text { unicode.name_key(unicode.words(name).join(" ")) }
+pub fn key(name: Str) -> Text { unicode.name_key(single_spaced(name)) }
+
+fn single_spaced(text: Str) -> Text { unicode.words(text).join(" ") }
