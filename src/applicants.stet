@@ -7,6 +7,14 @@ import ./statements { Mistake, Section, Statement, key }
 pub data Applicant { name: Text, results: List<Result> }
 
 pub fn read(text: Str, catalog: Catalog) -> List<Applicant> {
+  // Each section of the file gives one applicant, and no statement is outside those sections.
+  claim if succeeds {
+    statements.sections(statements.read(text), "applicant") returns sections
+      and sections.preamble.is_empty()
+      and result.size == sections.named.size
+      and every at, section in sections.named { is_applicant_of(result[at], section, catalog) }
+  }
+
   sections = statements.sections(statements.read(text), "applicant")
   if sections.preamble.first() is some(stray) {
     fail stray.mistake(`the file must begin with "applicant:"`)
@@ -19,7 +27,32 @@ pub fn read(text: Str, catalog: Catalog) -> List<Applicant> {
   sections.named.map(section => read_applicant(section, catalog))
 }
 
+// The applicant has every result on their own slips, and no others.
+spec fn is_applicant_of(applicant: Applicant, section: Section, catalog: Catalog) -> Bool {
+  applicant.name == section.heading.body
+    and (every sitting in section.contents {
+      sitting.items() returns items and every item in items {
+        any each in applicant.results { spells(item, each, catalog) }
+      }
+    })
+    and every each in applicant.results {
+      any sitting in section.contents {
+        sitting.items() returns items and any item in items { spells(item, each, catalog) }
+      }
+    }
+}
+
+// The item is the name of this result's subject, and then the label of its grade.
+spec fn spells(item: Str, result: Result, catalog: Catalog) -> Bool {
+  item.cut_last(' ') is (name, some(label))
+    and result.subject < catalog.subjects.size
+    and key(name) == key(catalog.subjects[result.subject])
+    and label.lower_ascii() == result.grade.label.lower_ascii()
+}
+
 fn read_applicant(section: Section, catalog: Catalog) -> Applicant {
+  claim if succeeds { is_applicant_of(result, section, catalog) }
+
   if section.contents.is_empty() {
     fail section.heading.mistake("this applicant has no sittings")
   }
@@ -38,6 +71,12 @@ fn read_applicant(section: Section, catalog: Catalog) -> Applicant {
 }
 
 fn read_sitting(sitting: Statement, catalog: Catalog) -> List<Result> {
+  claim if succeeds {
+    sitting.items() returns items
+      and result.size == items.size
+      and every at, item in items { spells(item, result[at], catalog) }
+  }
+
   var results = List<Result>(), seen = Set<Subject>()
   for item in sitting.items() {
     (name, last_word) = item.cut_last(' ')

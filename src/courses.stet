@@ -8,9 +8,17 @@ import ./statements { Mistake, Statement, key }
 pub type Catalog {
   pub readonly subjects: List<Text> = [],
   pub readonly courses: List<Course> = [],
-  meanings: Map<Text, Meaning> = Map(),  // by the key of each name
+  meanings: Meanings = Map(),
 }
+  // A subject's name stands for that subject, and no other name does.
+  claim every subject, name in @subjects { @meanings.get(key(name)) == :subject(subject) }
+  claim every name_key, meaning in @meanings {
+    if meaning is :subject(subject) {
+      subject < @subjects.size and key(@subjects[subject]) == name_key
+    }
+  }
 
+type Meanings = Map<Text, Meaning>  // by the key of each name
 type Meaning = subject(Subject) | list(List<Subject>)
 
 // sources[p] is the statement that asked for place p.
@@ -35,31 +43,44 @@ pub fn read(text: Str) -> Catalog {
 }
 
 pub fn Catalog.subject_named(self, name: Str) -> Subject? {
+  claim if result is some(subject) {
+    subject < @subjects.size and key(@subjects[subject]) == key(name)
+  }
+
+  claim if result is none {
+    every subject in @subjects { key(subject) != key(name) }
+  }
+
   if @meanings.get(key(name)) is some(:subject(subject)) { subject } else { none }
 }
 
 fn Catalog.add_subjects(edit self, statement: Statement) {
   for name in statement.items() {
-    @define(statement, name, :subject(@subjects.size))
+    define(edit @meanings, statement, name, :subject(@subjects.size))
     @subjects.push(name)
   }
 
-  @define(statement, "any subject", :list(List.filled_by(@subjects.size, subject => subject)))
+  all: List<Subject> = List.filled_by(@subjects.size, subject => subject)
+  define(edit @meanings, statement, "any subject", :list(all))
 }
 
 fn Catalog.add_list(edit self, statement: Statement) {
   (word, rest) = statement.head.cut(' ')
   if key(word) == "list" and rest is some(name) and not name.has(',') {
-    @define(statement, name, :list(@members(statement)))
+    listed = @members(statement)
+    define(edit @meanings, statement, name, :list(listed))
   } else {
     fail statement.mistake(`expected "list NAME:" or "course:"`)
   }
 }
 
-fn Catalog.define(edit self, statement: Statement, name: Str, take meaning: Meaning) {
-  if @meanings.put(key(name), meaning) is not none {
+fn define(edit meanings: Meanings, statement: Statement, name: Str, take meaning: Meaning) {
+  name_key = key(name)
+  if meanings.has(name_key) {
     fail statement.mistake("\"{name}\" is already the name of a subject or a list")
   }
+
+  meanings[name_key] = meaning
 }
 
 // Returns the subjects that a statement names, directly or through lists, each of them once.

@@ -156,6 +156,8 @@ pub fn Statement.mistake(self, message: Str) -> Mistake { Mistake { line: @line,
 
 // Splits the body at its commas.
 pub fn Statement.items(self) -> List<Str> {
+  claim if succeeds { result == @body.parts(',').map(part => part.trim()) }
+
   items = @body.split(',').map(item => item.trim())
   if items.any(item => item.is_empty()) {
     fail @mistake("expected an item after the colon, and after each comma")
