@@ -25,6 +25,12 @@ type Meaning = subject(Subject) | list(List<Subject>)
 pub data Course { name: Text, requirement: Requirement, sources: List<Statement> }
 
 pub fn read(text: Str) -> Catalog {
+  // The subjects and the lists are the ones that the top of the file gives.
+  claim if succeeds {
+    statements.sections(statements.read(text), "course") returns sections
+      and are_defined_by(result.subjects, result.meanings, sections.preamble)
+  }
+
   sections = statements.sections(statements.read(text), "course")
   first = sections.preamble.first()
     else fail Mistake { line: 1, message: `the file must begin with "subjects:"` }
@@ -32,7 +38,13 @@ pub fn read(text: Str) -> Catalog {
 
   var catalog = Catalog {}
   catalog.add_subjects(first)
-  for statement in sections.preamble[1..] { catalog.add_list(statement) }
+  for at, statement in sections.preamble[1..] {
+    invariant are_defined_by(catalog.subjects, catalog.meanings, sections.preamble[..at + 1])
+
+    catalog.add_list(statement, proof_only(sections.preamble[..at + 1]))
+    prove sections.preamble[..at + 2] == sections.preamble[..at + 1] + [statement]
+  }
+
   if sections.named.is_empty() { fail first.mistake(`no "course:" follows the subjects`) }
   for section in sections.named {
     course = catalog.read_course(section.heading, section.contents)
@@ -40,6 +52,51 @@ pub fn read(text: Str) -> Catalog {
   }
 
   catalog
+}
+
+// The first statement has the subjects, and each of the others defines a list. There are no other
+// lists but "any subject".
+spec fn are_defined_by(subjects: [Text], meanings: Meanings, preamble: [Statement]) -> Bool {
+  preamble.size > 0
+    and preamble[0].items() returns items
+    and subjects == items
+    and meanings.get(key("any subject")) is some(:list(all))
+    and all == range_list(0, subjects.size)
+    and (every at in 1..preamble.size { is_list_of(meanings, preamble[at]) })
+    and every name_key, meaning in meanings {
+      meaning is :subject(_)
+        or name_key == key("any subject")
+        or any at in 1..preamble.size { is_key_of_list(name_key, preamble[at]) }
+    }
+}
+
+spec fn is_key_of_list(name_key: Str, statement: Statement) -> Bool {
+  statement.head.cut(' ') is (_, some(name)) and key(name) == name_key
+}
+
+spec fn is_list_of(meanings: Meanings, statement: Statement) -> Bool {
+  statement.head.cut(' ') is (_, some(name))
+    and meanings.get(key(name)) is some(:list(members))
+    and is_known(meanings, statement)
+    and every subject: Subject { members.has(subject) == names(meanings, statement, subject) }
+}
+
+// Each of the statement's items is the name of a subject or a list.
+spec fn is_known(meanings: Meanings, statement: Statement) -> Bool {
+  statement.items() returns items and every item in items { meanings.has(key(item)) }
+}
+
+// One of the statement's items is this subject, or a list that has it.
+spec fn names(meanings: Meanings, statement: Statement, subject: Int) -> Bool {
+  statement.items() returns items and any item in items { covers(meanings.get(key(item)), subject) }
+}
+
+spec fn covers(meaning: Meaning?, subject: Int) -> Bool {
+  match meaning {
+    some(:subject(only)) => only == subject
+    some(:list(members)) => members.has(subject)
+    none => false
+  }
 }
 
 pub fn Catalog.subject_named(self, name: Str) -> Subject? {
@@ -55,6 +112,9 @@ pub fn Catalog.subject_named(self, name: Str) -> Subject? {
 }
 
 fn Catalog.add_subjects(edit self, statement: Statement) {
+  proved require @subjects.is_empty() and @meanings.is_empty()
+  claim if succeeds { are_defined_by(@subjects, @meanings, [statement]) }
+
   for name in statement.items() {
     define(edit @meanings, statement, name, :subject(@subjects.size))
     @subjects.push(name)
@@ -64,7 +124,10 @@ fn Catalog.add_subjects(edit self, statement: Statement) {
   define(edit @meanings, statement, "any subject", :list(all))
 }
 
-fn Catalog.add_list(edit self, statement: Statement) {
+fn Catalog.add_list(edit self, statement: Statement, earlier: ProofOnly<List<Statement>>) {
+  proved require are_defined_by(@subjects, @meanings, earlier)
+  claim if succeeds { are_defined_by(@subjects, @meanings, earlier + [statement]) }
+
   (word, rest) = statement.head.cut(' ')
   if key(word) == "list" and rest is some(name) and not name.has(',') {
     listed = @members(statement)
@@ -85,8 +148,18 @@ fn define(edit meanings: Meanings, statement: Statement, name: Str, take meaning
 
 // Returns the subjects that a statement names, directly or through lists, each of them once.
 fn Catalog.members(self, statement: Statement) -> List<Subject> {
+  claim if succeeds { is_known(@meanings, statement) }
+  claim if succeeds {
+    every subject: Subject { result.has(subject) == names(@meanings, statement, subject) }
+  }
+
   var members = Set<Subject>()
-  for name in statement.items() {
+  items = statement.items()
+  for at, name in items {
+    invariant every subject: Subject {
+      members.has(subject) == any i in 0..at { covers(@meanings.get(key(items[i])), subject) }
+    }
+
     meaning = @meanings.get(key(name))
       else fail statement.mistake("\"{name}\" isn't one of the subjects, or a list from above")
     match meaning {
