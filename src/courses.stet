@@ -2,7 +2,7 @@
 import ./grades { Grade, Subject }
 import ./matching
 import ./requirement { Place, Requirement, max_places }
-import ./statements { Mistake, Statement, key }
+import ./statements { Mistake, Section, Statement, key }
 
 // A subject's number is its position in `subjects`.
 pub type Catalog {
@@ -31,6 +31,15 @@ pub fn read(text: Str) -> Catalog {
       and are_defined_by(result.subjects, result.meanings, sections.preamble)
   }
 
+  // Each section of the file gives one course, whose places are the ones that its lines ask for.
+  claim if succeeds {
+    statements.sections(statements.read(text), "course") returns sections
+      and result.courses.size == sections.named.size
+      and every at, section in sections.named {
+        is_course_of(result.courses[at], section, result.meanings, result.subjects.size)
+      }
+  }
+
   sections = statements.sections(statements.read(text), "course")
   first = sections.preamble.first()
     else fail Mistake { line: 1, message: `the file must begin with "subjects:"` }
@@ -46,11 +55,7 @@ pub fn read(text: Str) -> Catalog {
   }
 
   if sections.named.is_empty() { fail first.mistake(`no "course:" follows the subjects`) }
-  for section in sections.named {
-    course = catalog.read_course(section.heading, section.contents)
-    catalog.courses.push(course)
-  }
-
+  catalog.courses = sections.named.map(section => catalog.read_course(section))
   catalog
 }
 
@@ -97,6 +102,49 @@ spec fn covers(meaning: Meaning?, subject: Int) -> Bool {
     some(:list(members)) => members.has(subject)
     none => false
   }
+}
+
+spec fn is_course_of(
+  course: Course,
+  section: Section,
+  meanings: Meanings,
+  subject_count: Int,
+) -> Bool {
+  course.name == section.heading.body
+    and course.requirement.subject_count == subject_count
+    and course.sources == sources_of(section.contents)
+    and course.requirement.places.size == course.sources.size
+    and (every line in section.contents { count_in(line) >= 1 })
+    and every p, place in course.requirement.places {
+      is_place_of(place, course.sources[p], meanings)
+    }
+}
+
+// Repeats each of a course's lines as many times as the number that it begins with.
+spec fn sources_of(lines: [Statement]) -> [Statement] {
+  lines.flat_map(line => range_list(0, count_in(line)).map(_ => line))
+}
+
+// The place accepts the subjects that the line names, at the line's grade, and no others.
+spec fn is_place_of(place: Place, line: Statement, meanings: Meanings) -> Bool {
+  is_known(meanings, line) and every subject, minimum in place.minimums {
+    match minimum {
+      some(grade) => names(meanings, line, subject) and is_minimum_in(line, grade)
+      none => not names(meanings, line, subject)
+    }
+  }
+}
+
+spec fn count_in(line: Statement) -> Int {
+  [digits, _, _] = line.head.lower_ascii().word_list() else return 0
+  parsed_int(digits) else 0
+}
+
+spec fn is_minimum_in(line: Statement, grade: Grade) -> Bool {
+  [_, _, word] = line.head.lower_ascii().word_list() else return false
+  (word == "credit" and grade.label == "C6")
+    or (word == "pass" and grade.label == "E8")
+    or word.lower_ascii() == grade.label.lower_ascii()
 }
 
 pub fn Catalog.subject_named(self, name: Str) -> Subject? {
@@ -171,19 +219,23 @@ fn Catalog.members(self, statement: Statement) -> List<Subject> {
   members.keys()
 }
 
-fn Catalog.read_course(self, heading: Statement, contents: [Statement]) -> Course {
-  if contents.is_empty() { fail heading.mistake("this course asks for no subjects") }
+fn Catalog.read_course(self, section: Section) -> Course {
+  claim if succeeds { is_course_of(result, section, @meanings, @subjects.size) }
+
+  heading = section.heading
+  if section.contents.is_empty() { fail heading.mistake("this course asks for no subjects") }
 
   var places = List<Place>(), sources = List<Statement>()
-  for statement in contents {
+  for at, statement in section.contents {
+    invariant sources == sources_of(section.contents[..at]) and places.size == sources.size
+    invariant every p, place in places { is_place_of(place, sources[p], @meanings) }
+
     (count, minimum) = read_count_and_grade(statement)
     if count > max_places - places.size {
       fail statement.mistake("a course can ask for at most {max_places} subjects")
     }
 
-    var minimums: List<Grade?> = List.filled(@subjects.size, none)
-    for subject in @members(statement) { minimums[subject] = minimum }
-    places.grow_by(count, Place { minimums })
+    places.grow_by(count, @read_place(statement, minimum))
     sources.grow_by(count, statement)
   }
 
@@ -193,9 +245,24 @@ fn Catalog.read_course(self, heading: Statement, contents: [Statement]) -> Cours
   course
 }
 
+fn Catalog.read_place(self, statement: Statement, minimum: Grade) -> Place {
+  proved require is_minimum_in(statement, minimum)
+  claim if succeeds {
+    result.minimums.size == @subjects.size and is_place_of(result, statement, @meanings)
+  }
+
+  var minimums: List<Grade?> = List.filled(@subjects.size, none)
+  for subject in @members(statement) { minimums[subject] = minimum }
+  Place { minimums }
+}
+
 // Reads a head such as "2 at credit" or "1 at B3".
 fn read_count_and_grade(statement: Statement) -> (Int, Grade) {
-  head = key(statement.head)
+  claim if succeeds {
+    result.0 >= 1 and result.0 == count_in(statement) and is_minimum_in(statement, result.1)
+  }
+
+  head = statement.head.lower_ascii()
   [digits, "at", word] = head.words().list()
     else fail statement.mistake(`expected "course:", or a line such as "2 at credit: Sciences"`)
   count = digits.to_int() else fail statement.mistake("expected a number before \"at\"")
