@@ -1,7 +1,8 @@
 // Reads the file of subjects, named lists and courses. README.md describes its format.
 import ./grades { Grade, Subject }
+import ./hall
 import ./matching
-import ./requirement { Place, Requirement, max_places }
+import ./requirement { Place, Requirement, can_fill, fills, max_places }
 import ./statements { Mistake, Section, Statement, key }
 
 // A subject's number is its position in `subjects`.
@@ -282,8 +283,24 @@ fn read_count_and_grade(statement: Statement) -> (Int, Grade) {
 
 // A course that would reject an applicant with an A1 in everything has surely been mistyped.
 fn Course.refuse_if_impossible(self, heading: Statement) {
+  // A course is refused here exactly when no grades at all would fill its places.
+  claim succeeds == any held: List<Grade?> { can_fill(@requirement.places, held) }
+
   perfect: List<Grade?> = List.filled(@requirement.subject_count, some(Grade.a1))
-  :short(group) = matching.fill(@requirement.places, perfect) else return
+  :short(group) = matching.fill(@requirement.places, perfect) else {
+    prove can_fill(@requirement.places, perfect)
+    return
+  }
+
+  prove every held: List<Grade?> { not can_fill(@requirement.places, held) } by {
+    prove every chosen: List<Subject> {
+      if fills(@requirement.places, held, chosen) { fills(@requirement.places, perfect, chosen) }
+    }
+
+    if can_fill(@requirement.places, perfect) {
+      hall.nothing_is_short(@requirement.places, perfect, group)
+    }
+  }
 
   var lines = List<Text>()
   for p, source in @sources {
