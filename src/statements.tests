@@ -33,3 +33,20 @@ test "a list can't have an empty item" {
 }
 
 expect key(" Further  MATHEMATICS") == key("further mathematics")
+
+// The proofs take `key` and `single_spaced` as they are, so only tests would notice a slip in them.
+test "an accented name has one key, however it was typed" {
+  expect key(each("YORÙBÁ", "Yoru\u{300}ba\u{301}", "\u{a0}yorùbá\t")) == key("Yorùbá")
+}
+
+test "names that differ in more than case and spacing have different keys" {
+  names = ["Fine Art", "Fine Arts", "FineArt", "Fine-Art", "Art Fine", "Fine", "Finé Art", "Art"]
+  expect Set.of(names.map(name => key(name))).size == names.size
+}
+
+test "tidying a line changes only its white space" (text: Text) {
+  tidy = single_spaced(text)
+  expect tidy.char_list().filter(char => char != ' ')
+    == text.char_list().filter(char => not char.is_space())
+  expect tidy == tidy.trim() and not tidy.contains("  ")
+}
