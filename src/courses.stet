@@ -2,7 +2,7 @@
 import ./grades { Grade, Subject }
 import ./hall
 import ./matching
-import ./requirement { Place, Requirement, can_fill, fills, max_places }
+import ./requirement { Place, Requirement, can_fill, max_places }
 import ./statements { Mistake, Section, Statement, key }
 
 // A subject's number is its position in `subjects`.
@@ -49,10 +49,10 @@ pub fn read(text: Str) -> Catalog {
   var catalog = Catalog {}
   catalog.add_subjects(first)
   for at, statement in sections.preamble[1..] {
+    // A name is never defined twice, so a later list can't change what an earlier one means.
     invariant are_defined_by(catalog.subjects, catalog.meanings, sections.preamble[..at + 1])
 
     catalog.add_list(statement, proof_only(sections.preamble[..at + 1]))
-    prove sections.preamble[..at + 2] == sections.preamble[..at + 1] + [statement]
   }
 
   if sections.named.is_empty() { fail first.mistake(`no "course:" follows the subjects`) }
@@ -287,16 +287,10 @@ fn Course.refuse_if_impossible(self, heading: Statement) {
   claim succeeds == any held: List<Grade?> { can_fill(@requirement.places, held) }
 
   perfect: List<Grade?> = List.filled(@requirement.subject_count, some(Grade.a1))
-  :short(group) = matching.fill(@requirement.places, perfect) else {
-    prove can_fill(@requirement.places, perfect)
-    return
-  }
+  :short(group) = matching.fill(@requirement.places, perfect) else return
 
+  // Whatever other grades could fill, the perfect ones could fill too.
   prove every held: List<Grade?> { not can_fill(@requirement.places, held) } by {
-    prove every chosen: List<Subject> {
-      if fills(@requirement.places, held, chosen) { fills(@requirement.places, perfect, chosen) }
-    }
-
     if can_fill(@requirement.places, perfect) {
       hall.nothing_is_short(@requirement.places, perfect, group)
     }

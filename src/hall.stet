@@ -102,7 +102,7 @@ proof fn halls_theorem(
 
   match matching.fill(places, held) {
     :filled(chosen) => {
-      // The places can be filled, so every test passes.
+      // The places can be filled, so by the easy half of the theorem, every test passes.
       prove every group in groups { not is_short(places, group, held) } by {
         filled_places_are_not_short(places, held, chosen, group)
       }

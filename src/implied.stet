@@ -177,6 +177,7 @@ proof fn applicant_gives_cover(
       }
     }
 
+    // So the applicant's count is at most the base's, plus the raised subjects that help.
     prove tally(others[i].minimums, held)
       <= tally(others[i].minimums, base) + supply(demand.helps, raised)
   }

@@ -60,6 +60,7 @@ spec fn are_statements_up_to(statements: [Statement], lines: [Str], end: Int) ->
     }
 }
 
+// Only the first line has a colon, and the body is the rest of it, followed by the other lines.
 spec fn is_written_in(statement: Statement, lines: [Str]) -> Bool {
   opaque
   1 <= statement.line <= statement.last_line <= lines.size
@@ -80,6 +81,7 @@ spec fn is_skipped(line: Str) -> Bool {
   single_spaced(line).size == 0 or single_spaced(line).starts_with("#")
 }
 
+// A statement can take in a later line with no colon, if only skipped lines come between.
 proof fn line_continues(before: Statement, after: Statement, lines: [Str]) {
   require is_written_in(before, lines), before.last_line < after.last_line <= lines.size
   require 0 <= before.last_line, after.line == before.line, after.head == before.head
@@ -87,14 +89,6 @@ proof fn line_continues(before: Statement, after: Statement, lines: [Str]) {
   require after.body == before.body + continuation(lines[after.last_line - 1])
   require not continuation(lines[after.last_line - 1]).has(':')
   claim is_written_in(after, lines)
-
-  earlier = lines[before.line..before.last_line]
-  skipped = lines[before.last_line..after.last_line - 1]
-  last = lines[after.last_line - 1]
-  prove skipped.flat_map(line => continuation(line)) == []
-  prove lines[after.line..after.last_line] == earlier + skipped + [last]
-  flat_map_join(earlier, skipped, line => continuation(line))
-  flat_map_join(earlier + skipped, [last], line => continuation(line))
 }
 
 // An editor may start a new line at any of these. If one were read as a space, the line after it
