@@ -116,6 +116,7 @@ spec fn is_course_of(
     and course.sources == sources_of(section.contents)
     and course.requirement.places.size == course.sources.size
     and (every line in section.contents { count_in(line) >= 1 })
+    and (any held: List<Grade?> { can_fill(course.requirement.places, held) })
     and every p, place in course.requirement.places {
       is_place_of(place, course.sources[p], meanings)
     }

@@ -52,6 +52,14 @@ pub fn explanation(
     result.starts_with("  {course.name}: rejected\n")
   }
 
+  // A rejection goes on to give just the failed tests, by their numbers, on the grades as judged.
+  claim if checklist.judge(results) is :rejected(failed) {
+    best = best_grades(results, course.requirement.subject_count)
+    result
+      == "  {course.name}: rejected\n"
+        + failed.map(at => failure(at + 1, checklist.tests[at], best, subjects)).join("")
+  }
+
   match checklist.judge(results) {
     :passed(used) => "  {course.name}: passes\n{filled_places(course, used, subjects)}"
     :rejected(failed) => {
