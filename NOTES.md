@@ -17,6 +17,8 @@
 5. The tests give the same answer in any order.
 6. No test on a checklist is implied by the others, so a clerk does no needless work.
 7. A misspelled subject or grade is refused, and never silently costs an applicant a place.
+8. A course's places are the ones that its lines ask for, and an applicant's results are the ones on
+   their own slips. No line of a file is silently lost.
 
 ## Other rules
 - A file with a mistake is refused whole, with the line where the faulty statement begins, and no

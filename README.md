@@ -66,7 +66,20 @@ on one line.
 
 ## What's proved
 
-These hold for every requirement and applicant, once the files have been read.
+**Reading the files.** Whenever a file is accepted:
+
+- Each line that isn't blank or a comment is read once, into the statement that it begins or
+  continues. No statement is lost or put under another heading, and no heading takes in a second
+  line.
+- A list has just the subjects that it names, directly or through other lists, and `any subject` has
+  them all.
+- A course's places are the ones that its lines ask for: that many, from those subjects, at that
+  grade. Every name on those lines is a subject or a list.
+- An applicant has every result on their own slips, and no others. Each item on a slip is a subject
+  from the courses file and one of the nine grades.
+- Somebody could enter each course.
+
+**Judging.** For every requirement and applicant:
 
 - An applicant passes the checklist exactly when their subjects can fill all the places at the
   required grades, with none used twice. The order of the tests makes no difference.
@@ -75,16 +88,33 @@ These hold for every requirement and applicant, once the files have been read.
 - A rejection names every test that failed, at least one, and no others.
 - No test is implied by the others: for each, there are grades that fail it and pass the rest.
 - Compiling and judging always end with an answer, unless memory or the stack runs out.
-- A credit is A1 to C6, and a pass is any grade but F9.
+- The nine grades are in order from A1 down to F9. A credit is A1 to C6, and a pass is any but F9.
 
-src/checklist.stet has the main claims, and src/hall.stet has the proof of Hall's theorem.
+**Wording an explanation.**
+
+- It begins with "passes" if the results that it's given can fill the course's places, and otherwise
+  with "rejected". It always uses that course's own checklist.
+- A rejection has a `Fails test` entry for just the tests that failed. Each begins with the test's
+  number, how many it needs, and the count that the applicant was judged by.
+
+src/checklist.stet has the main claims, and src/hall.stet has the proof of Hall's theorem. The
+claims about reading are on `read` in src/statements.stet, src/courses.stet and src/applicants.stet.
+They, and those about wording, cover the calls that return: those parts aren't proved never to
+panic.
 
 ## What's only tested
 
-- Reading the two files, which includes refusing misspelled subjects and grades, and the order of
-  the grades in between, such as that B2 is better than B3.
-- The printed pages. One test plays a clerk who has only the printed checklist, and compares the
-  outcome with trying every way to fill the places.
+- That a well-formed file is accepted, the wording of each refusal, and refusing repeated names,
+  control characters and unusual line breaks. One test draws files that use every form above, and
+  checks that they're read as they were meant. Others take a colon out of each line, or misspell it.
+- Tidying a line's white space, and deciding that two spellings are the same name. The proofs about
+  reading take both as they are.
+- The rest of the printed pages: the checklist, the list under a failed test, and the `Grades`,
+  `Filled by`, `Counted` and `Grade too low` lines. Also opening the files, `--course`, and putting
+  each verdict under the right applicant. One test plays a clerk who has only the printed
+  checklists. It compares each outcome with trying every way to fill the places, and checks every
+  line that `explain` prints. Its files have up to eight subjects, three lists, three courses of up
+  to six places, and four applicants with up to three sittings.
 - Speed. Courses of nine places, with up to 1,000 subjects or all 511 tests, and an intake of
   100,000 applicants for one course, each take about a second or less. Finding implied tests is an
   exhaustive search, so a contrived course could take longer.
