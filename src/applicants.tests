@@ -65,3 +65,26 @@ test "a name can end with a comma if no line is lost by it" {
   expect read("applicant: Bello,\nWAEC: Maths C6", catalog())
     == [Applicant { name: "Bello,", results: [Result { subject: 0, grade: :c6 }] }]
 }
+
+test "a sitting that's typed on the heading's line isn't lost in the applicant's name" {
+  name = each("Musa WAEC: Maths C6", "Musa,WAEC:fine art b2,Maths C6", "Musa Maths C6")
+  expect mistake_in("applicant: {name}\nNECO: Fine Art B2")
+    == "1: the applicant's name has a result in it, which belongs in a sitting on a later line"
+}
+
+test "a result isn't lost in a sitting's name" {
+  expect mistake_in("applicant: Musa\nWAEC Maths C6, NECO: Fine Art B2")
+    == "2: the sitting's name has a result in it, which belongs after the colon"
+}
+
+test "an applicant isn't taken for a sitting of the one before" {
+  expect mistake_in("applicant: Ada\nWAEC: Maths F9\nApplicant Musa: Maths A1")
+    == `3: expected a colon straight after "applicant"`
+}
+
+test "a name can have a colon, a subject or a grade in it" {
+  name = each("Musa (exam no: 42)", "Musa, Hall: B2", "Musa, Fine Art", "Aftermaths C6")
+  sitting = each("Maths resit", "Centre B2", "Applicant's second")
+  expect read("applicant: {name}\n{sitting}: Maths C6", catalog())
+    == [Applicant { name, results: [Result { subject: 0, grade: :c6 }] }]
+}

@@ -76,3 +76,14 @@ test "a heading that ends with a comma doesn't swallow a line that has lost its 
   expect mistake_in("{preamble}course: ND Science,\n1 at credit Maths\n1 at credit: Physics")
     == "3: the course's name must be on one line, or line 4 needs a colon"
 }
+
+test "a requirement that's typed on the heading's line isn't lost in the course's name" {
+  name = each("X 1 at credit: Maths", "X, 1 AT b3 : Maths", "X1 at pass:Maths", "X 2 at pass Maths")
+  expect mistake_in("{preamble}course: {name}\n1 at credit: Physics")
+    == "3: the course's name has a requirement in it, which needs a line of its own"
+}
+
+test "a course's name can have a colon, a subject or a number in it" {
+  name = each("HND Science: Chemistry", "ND 2 at Yaba: Maths", "ND Art (entry at credit level)")
+  expect read("{preamble}course: {name}\n1 at credit: Physics").courses[0].name == name
+}
