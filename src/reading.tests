@@ -33,14 +33,32 @@ fn with_each_line(file: Str, change: fn(Str) -> Text) -> List<Text> {
   copies
 }
 
-fn expect_refusals(intake: Intake, change: fn(Str) -> Text) {
+// Returns a copy of the file for each statement but the first, where `join` has put it on the end
+// of the line before. The comments are left out.
+fn with_each_join(file: Str, join: fn(Str, Str) -> Text) -> List<Text> {
+  lines = file.lines()
+    .map(line => "{line.trim()}")
+    .filter(line => not line.is_empty() and not line.starts_with("#"))
+  var copies = List<Text>()
+  for at in 1..lines.size {
+    if not lines[at].has(':') { continue }
+    var changed = copy lines
+    changed[at - 1] = join(lines[at - 1], lines[at])
+    _ = changed.remove(at)
+    copies.push(changed.join("\n"))
+  }
+
+  copies
+}
+
+fn expect_refusals(intake: Intake, damaged: fn(Str) -> List<Text>) {
   if intake.has_impossible_course() { return }
   catalog = courses.read(intake.courses_file)
-  for file in with_each_line(intake.applicants_file, change) {
+  for file in damaged(intake.applicants_file) {
     expect applicants.read(file, catalog) fails Mistake { .. }
   }
 
-  for file in with_each_line(intake.courses_file, change) {
+  for file in damaged(intake.courses_file) {
     // A slip under "subjects:" only makes another subject, since that's where they're spelled.
     if statements.read(file) returns changed
         and changed[0].items().join(",") != intake.subjects.join(",") {
@@ -52,13 +70,21 @@ fn expect_refusals(intake: Intake, change: fn(Str) -> Text) {
 }
 
 test "a file is refused if any line loses its colon" (seed: u64) {
-  expect_refusals(drawn.draw(seed), line => line.replace(":", " "))
+  expect_refusals(drawn.draw(seed), file => with_each_line(file, line => line.replace(":", " ")))
+}
+
+// Whichever name the second statement lands in, accepting the file would lose what it says.
+test "a file is refused if two statements share a line" (seed: u64, keeps_colon: Bool) {
+  gap = each(" ", ",", "; ")
+  expect_refusals(drawn.draw(seed), file => with_each_join(file, (first, second) => {
+    if keeps_colon { first + gap + second } else { first.replace(":", " ") + gap + second }
+  }))
 }
 
 test "a file is refused if the last subject or grade on any line is misspelled" (seed: u64) {
-  expect_refusals(drawn.draw(seed), line => {
+  expect_refusals(drawn.draw(seed), file => with_each_line(file, line => {
     is_heading = ["course", "applicant"].any(word => line.trim().lower_ascii().starts_with(word))
     if is_heading or line.is_blank() { return line }
     if line.trim_end().strip_suffix(",") is some(rest) { "{rest}x," } else { "{line.trim_end()}x" }
-  })
+  }))
 }
