@@ -30,6 +30,9 @@
 - A course is refused if it asks for nothing, or if nobody could fill its places.
 - Two subjects, lists, courses or applicants can't share a name, nor can two of one applicant's
   sittings, and a sitting can't have a subject twice. Tell namesakes apart by their exam numbers.
+- A name can have a colon in it, but mustn't hide another line. So a course's name is refused if it
+  has words such as `1 at credit`, an applicant's or a sitting's if it has a subject followed by a
+  grade, and a sitting's if its first word is `applicant` and more words follow.
 - An applicant needs at least one sitting, and each file at least one course or applicant.
 - Files are UTF-8. A control character outside a comment is refused, unless it's white space.
 - Lines end with LF or CR LF. Any other line break with text on both sides, such as a lone CR, is

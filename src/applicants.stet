@@ -1,7 +1,7 @@
 // Reads the file of applicants and their results. README.md describes its format.
 import ./courses { Catalog }
 import ./grades { Grade, Result, Subject }
-import ./statements { Mistake, Section, Statement, key }
+import ./statements { Mistake, Section, Statement, key, words_in }
 
 // `results` has every result from every sitting, so a subject may be there more than once.
 pub data Applicant { name: Text, results: List<Result> }
@@ -53,6 +53,12 @@ spec fn spells(item: Str, result: Result, catalog: Catalog) -> Bool {
 fn read_applicant(section: Section, catalog: Catalog) -> Applicant {
   claim if succeeds { is_applicant_of(result, section, catalog) }
 
+  if has_result(section.heading.body, catalog) {
+    fail section.heading.mistake(
+      "the applicant's name has a result in it, which belongs in a sitting on a later line"
+    )
+  }
+
   if section.contents.is_empty() {
     fail section.heading.mistake("this applicant has no sittings")
   }
@@ -77,6 +83,14 @@ fn read_sitting(sitting: Statement, catalog: Catalog) -> List<Result> {
       and every at, item in items { spells(item, result[at], catalog) }
   }
 
+  if key(sitting.head).starts_with("applicant ") {
+    fail sitting.mistake(`expected a colon straight after "applicant"`)
+  }
+
+  if has_result(sitting.head, catalog) {
+    fail sitting.mistake("the sitting's name has a result in it, which belongs after the colon")
+  }
+
   var results = List<Result>(), seen = Set<Subject>()
   for item in sitting.items() {
     (name, last_word) = item.cut_last(' ')
@@ -89,4 +103,13 @@ fn read_sitting(sitting: Statement, catalog: Catalog) -> List<Result> {
   }
 
   results
+}
+
+// Whether the name has a subject in it, followed by a grade.
+fn has_result(name: Str, catalog: Catalog) -> Bool {
+  words = words_in(name)
+  any at in 1..words.size {
+    Grade.from_label(words[at]) is not none
+      and catalog.subjects.any(subject => words[..at].ends_with(words_in(subject)))
+  }
 }

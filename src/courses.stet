@@ -225,6 +225,10 @@ fn Catalog.read_course(self, section: Section) -> Course {
   claim if succeeds { is_course_of(result, section, @meanings, @subjects.size) }
 
   heading = section.heading
+  if has_requirement(heading.body) {
+    fail heading.mistake("the course's name has a requirement in it, which needs a line of its own")
+  }
+
   if section.contents.is_empty() { fail heading.mistake("this course asks for no subjects") }
 
   var places = List<Place>(), sources = List<Statement>()
@@ -272,14 +276,27 @@ fn read_count_and_grade(statement: Statement) -> (Int, Grade) {
     fail statement.mistake("a line must ask for at least 1 subject")
   }
 
-  minimum: Grade = match word {
+  minimum = minimum_named(word)
+    else fail statement.mistake("expected credit, pass or a grade from A1 to F9 after \"at\"")
+  (count, minimum)
+}
+
+fn minimum_named(word: Str) -> Grade? {
+  match word {
     "credit" => :c6
     "pass" => :e8
     else => Grade.from_label(word)
-      else fail statement.mistake("expected credit, pass or a grade from A1 to F9 after \"at\"")
   }
+}
 
-  (count, minimum)
+// Whether the name has words such as "2 at credit" in it, even with no space before the number.
+fn has_requirement(name: Str) -> Bool {
+  words = statements.words_in(name)
+  any at in 2..words.size {
+    words[at - 2].bytes.last() is some('0'..='9')
+      and words[at - 1] == "at"
+      and minimum_named(words[at]) is not none
+  }
 }
 
 // A course that would reject an applicant with an A1 in everything has surely been mistyped.

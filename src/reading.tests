@@ -4,6 +4,12 @@ import ./courses
 import ./drawn { Intake }
 import ./statements { Mistake }
 
+fn expect_courses(catalog: courses.Catalog, intake: Intake) {
+  expect catalog.subjects == intake.subjects
+  expect catalog.courses.map(course => (course.name, course.requirement.places))
+    == intake.courses.map(course => (course.name, course.places()))
+}
+
 test "drawn files are read as they were meant" (seed: u64) {
   intake = drawn.draw(seed)
   if intake.has_impossible_course() {
@@ -13,9 +19,7 @@ test "drawn files are read as they were meant" (seed: u64) {
   }
 
   catalog = courses.read(intake.courses_file)
-  expect catalog.subjects == intake.subjects
-  expect catalog.courses.map(course => (course.name, course.requirement.places))
-    == intake.courses.map(course => (course.name, course.places()))
+  expect_courses(catalog, intake)
   expect applicants.read(intake.applicants_file, catalog).map(each => (each.name, each.results))
     == intake.applicants.map(each => (each.name, each.results))
 }
@@ -51,6 +55,10 @@ fn with_each_join(file: Str, join: fn(Str, Str) -> Text) -> List<Text> {
   copies
 }
 
+fn has_lists_run_together(file: Str) -> Bool {
+  file.lines().any(line => line.cut(':').0.count("List") == 2)
+}
+
 fn expect_refusals(intake: Intake, damaged: fn(Str) -> List<Text>) {
   if intake.has_impossible_course() { return }
   catalog = courses.read(intake.courses_file)
@@ -61,7 +69,14 @@ fn expect_refusals(intake: Intake, damaged: fn(Str) -> List<Text>) {
   for file in damaged(intake.courses_file) {
     // A slip under "subjects:" only makes another subject, since that's where they're spelled.
     if statements.read(file) returns changed
-        and changed[0].items().join(",") != intake.subjects.join(",") {
+        and changed[0].items() returns subjects
+        and subjects.join(",") != intake.subjects.join(",") {
+      continue
+    }
+
+    // Two lists that run together only make a third, which does no harm if neither was used.
+    if has_lists_run_together(file) and courses.read(file) returns changed {
+      expect_courses(changed, intake)
       continue
     }
 

@@ -163,4 +163,9 @@ pub fn Statement.items(self) -> List<Str> {
 // Names that differ only in case or spacing have the same key.
 pub fn key(name: Str) -> Text { unicode.name_key(single_spaced(name)) }
 
+// Splits a name's key into words, to look for a line that was typed as part of the name.
+pub fn words_in(name: Str) -> List<Text> {
+  key(name).split_in(ascii_set(" ,;:")).filter(word => not word.is_empty()).map(word => "{word}")
+}
+
 fn single_spaced(text: Str) -> Text { unicode.words(text).join(" ") }
