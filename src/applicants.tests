@@ -88,3 +88,13 @@ test "a name can have a colon, a subject or a grade in it" {
   expect read("applicant: {name}\n{sitting}: Maths C6", catalog())
     == [Applicant { name, results: [Result { subject: 0, grade: :c6 }] }]
 }
+
+test "an invisible character doesn't bring back a sitting that was commented out" {
+  expect read("applicant: Ada\nWAEC: Maths F9\n\u{200b}# withdrawn: Maths A1", catalog())
+    == [Applicant { name: "Ada", results: [Result { subject: 0, grade: :f9 }] }]
+}
+
+test "two files from a Windows editor can be joined" {
+  file = "\u{feff}applicant: Ada\r\nWAEC: Maths C6\r\n\u{feff}applicant: Musa\r\nWAEC: Maths A1\r\n"
+  expect read(file, catalog()).map(each => each.name).join(", ") == "Ada, Musa"
+}

@@ -87,3 +87,8 @@ test "a course's name can have a colon, a subject or a number in it" {
   name = each("HND Science: Chemistry", "ND 2 at Yaba: Maths", "ND Art (entry at credit level)")
   expect read("{preamble}course: {name}\n1 at credit: Physics").courses[0].name == name
 }
+
+test "an invisible character doesn't make a second subject" {
+  expect mistake_in("subjects: Biology, Biology\u{200b}\ncourse: X\n2 at credit: any subject")
+    == `1: "Biology" is already the name of a subject or a list`
+}

@@ -78,6 +78,7 @@ test "each course gets a checklist" with scenarios {
 test "--course picks one course" with scenarios {
   with_tool(() => {
     expect run_command("checklist courses --course ART") == CommandResult { stdout: art_page }
+    expect run_command("checklist courses --course Art\u{200b}").stdout == art_page
     expect run_command("checklist courses --course Law") == refusal(`no course is called "Law"`)
   })
 }
