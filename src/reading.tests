@@ -1,4 +1,5 @@
 // Reads drawn files, as they are and with one slip of the keyboard.
+import random
 import ./applicants
 import ./courses
 import ./drawn { Intake }
@@ -102,4 +103,21 @@ test "a file is refused if the last subject or grade on any line is misspelled" 
     if is_heading or line.is_blank() { return line }
     if line.trim_end().strip_suffix(",") is some(rest) { "{rest}x," } else { "{line.trim_end()}x" }
   }))
+}
+
+// Nobody can see these, so nobody could be expected to take them out.
+const invisibles: List<Char> = [
+  '\u{ad}', '\u{34f}', '\u{200b}', '\u{200c}', '\u{200d}', '\u{2060}', '\u{fe0f}', '\u{feff}',
+]
+
+test "a file is read as it looks, wherever it has invisible characters" (seed: u64) {
+  intake = drawn.draw(seed)
+  file = each(intake.courses_file, intake.applicants_file)
+  var rng = random.new(seed), pasted = ""
+  for char in file.chars {
+    while rng.chance(0.1) { pasted.push_char(invisibles[rng.below(invisibles.size)]) }
+    pasted.push_char(char)
+  }
+
+  expect statements.read(pasted) == statements.read(file)
 }
