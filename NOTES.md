@@ -34,7 +34,10 @@
   has words such as `1 at credit`, an applicant's or a sitting's if it has a subject followed by a
   grade, and a sitting's if its first word is `applicant` and more words follow.
 - An applicant needs at least one sitting, and each file at least one course or applicant.
-- Files are UTF-8. A control character outside a comment is refused, unless it's white space.
+- Files are UTF-8. Outside a comment, a mark that changes the direction of text is refused, and so
+  is a control character that isn't white space.
+- Other invisible characters, such as a zero-width space, a soft hyphen or a byte-order mark, are
+  ignored wherever they are, and aren't printed.
 - Lines end with LF or CR LF. Any other line break with text on both sides, such as a lone CR, is
   refused, even in a comment.
 - Tests are numbered from the smallest count up, and `explain` uses the same numbers. Where either

@@ -19,11 +19,11 @@ pub fn read(text: Str) -> List<Statement> {
     }
 
     line = index + 1
-    if unicode.trim(raw).chars.any(char => is_line_break(char)) {
+    if unicode.trim(without_invisibles(raw)).chars.any(char => is_line_break(char)) {
       fail Mistake { line, message: "this line has a line break in it that isn't LF or CR LF" }
     }
 
-    content = single_spaced(raw)
+    content = tidied(raw)
     if content.is_empty() or content.starts_with("#") { continue }
     if content.chars.any(char => char.is_unsafe_to_print()) {
       fail Mistake { line, message: "this line has an invisible control character" }
@@ -65,7 +65,7 @@ spec fn is_written_in(statement: Statement, lines: [Str]) -> Bool {
   opaque
   1 <= statement.line <= statement.last_line <= lines.size
     and not is_skipped(lines[statement.line - 1])
-    and single_spaced(lines[statement.line - 1]).cut(':') is (head, some(body))
+    and tidied(lines[statement.line - 1]).cut(':') is (head, some(body))
     and statement.head == head.trim()
     and statement.body
       == body.trim()
@@ -74,12 +74,10 @@ spec fn is_written_in(statement: Statement, lines: [Str]) -> Bool {
 }
 
 spec fn continuation(line: Str) -> [u8] {
-  if is_skipped(line) { [] } else { " " + single_spaced(line) }
+  if is_skipped(line) { [] } else { " " + tidied(line) }
 }
 
-spec fn is_skipped(line: Str) -> Bool {
-  single_spaced(line).size == 0 or single_spaced(line).starts_with("#")
-}
+spec fn is_skipped(line: Str) -> Bool { tidied(line).size == 0 or tidied(line).starts_with("#") }
 
 // A statement can take in a later line with no colon, if only skipped lines come between.
 proof fn line_continues(before: Statement, after: Statement, lines: [Str]) {
@@ -160,12 +158,29 @@ pub fn Statement.items(self) -> List<Str> {
   items
 }
 
-// Names that differ only in case or spacing have the same key.
-pub fn key(name: Str) -> Text { unicode.name_key(single_spaced(name)) }
+// Names that differ only in case, spacing or invisible characters have the same key.
+pub fn key(name: Str) -> Text { unicode.name_key(tidied(name)) }
 
 // Splits a name's key into words, to look for a line that was typed as part of the name.
 pub fn words_in(name: Str) -> List<Text> {
   key(name).split_in(ascii_set(" ,;:")).filter(word => not word.is_empty()).map(word => "{word}")
+}
+
+fn tidied(text: Str) -> Text { single_spaced(without_invisibles(text)) }
+
+// Drops characters such as a zero-width space or a soft hyphen. A mark that changes the direction
+// of text can be seen in its effect, so it stays, and `read` refuses it.
+fn without_invisibles(text: Str) -> Text {
+  if text.is_ascii() { return text }
+
+  var visible = ""
+  for char in text.chars {
+    if not unicode.is_default_ignorable(char) or char.is_unsafe_to_print() {
+      visible.push_char(char)
+    }
+  }
+
+  visible
 }
 
 fn single_spaced(text: Str) -> Text { unicode.words(text).join(" ") }

@@ -17,6 +17,10 @@ test "a line needs a colon, unless it follows a comma" {
 
 test "a terminal escape is refused" { expect read("a: \u{1b}[2J") fails Mistake { line: 1, .. } }
 
+test "a mark that changes the direction of text is refused" {
+  expect read("a: b{each("\u{200f}", "\u{202e}", "\u{2067}")}c") fails Mistake { line: 1, .. }
+}
+
 test "an unusual line break can't hide a line in a name or a comment" {
   line_break = each("\r", "\u{b}", "\u{c}", "\u{85}", "\u{2028}", "\u{2029}")
   before = each("course: X", "# note")
@@ -34,7 +38,7 @@ test "a list can't have an empty item" {
 
 expect key(" Further  MATHEMATICS") == key("further mathematics")
 
-// The proofs take `key` and `single_spaced` as they are, so only tests would notice a slip in them.
+// The proofs take `key` and `tidied` as they are, so only tests would notice a slip in them.
 test "an accented name has one key, however it was typed" {
   expect key(each("YORÙBÁ", "Yoru\u{300}ba\u{301}", "\u{a0}yorùbá\t")) == key("Yorùbá")
 }
@@ -44,7 +48,7 @@ test "names that differ in more than case and spacing have different keys" {
   expect Set.of(names.map(name => key(name))).size == names.size
 }
 
-test "tidying a line changes only its white space" (text: Text) {
+test "spacing a line changes only its white space" (text: Text) {
   tidy = single_spaced(text)
   expect tidy.char_list().filter(char => char != ' ')
     == text.char_list().filter(char => not char.is_space())
