@@ -149,6 +149,15 @@ test "a mistake in the last applicant stops the run before any verdict" with sce
   })
 }
 
+test "a name that isn't in UTF-8 is refused with its line" with scenarios {
+  with_tool(() => {
+    windows_1252 = concat(["applicant: Ada\r\nWAEC: Art A1\r\napplicant: Ad", [0xe9], "\r\n"])
+    scenarios.write_file("applicants", windows_1252)
+    expect run_command("explain courses applicants")
+      == refusal("applicants:3: this line isn't UTF-8 text")
+  })
+}
+
 // Changes one byte of a text, or cuts it off there.
 fn damaged(text: Str, position: u16, new_byte: u8?) -> List<u8> {
   var bytes = copy text.bytes
