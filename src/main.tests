@@ -166,7 +166,7 @@ fn damaged(text: Str, position: u16, new_byte: u8?) -> List<u8> {
   bytes
 }
 
-test "a damaged file is either explained or refused" (
+test "a damaged file is either explained, or refused with a line" (
   in_courses: Bool,
   position: u16,
   new_byte: u8?,
@@ -184,6 +184,11 @@ test "a damaged file is either explained or refused" (
     expect is_refused or outcome.exit_code == 0
     expect outcome.stdout.is_empty() == is_refused
     expect outcome.stderr.is_empty() != is_refused
+    if is_refused {
+      ["entry", " courses" | " applicants", line, _, ..] =
+        outcome.stderr.split(':').list() else panic("a refusal gives a file, a line and a reason")
+      expect line.to_int() is some(1..=9)
+    }
   })
 }
 
