@@ -29,8 +29,8 @@ Selection is cli.Cli { course as "--course NAME" }
 data BadInput { message: Text }
 
 fn read_file<T: Owned>(file: cli.File, parse: fn(Str) -> T fails Mistake) -> T fails BadInput {
-  text = io.read_text(file.path()) catch e { fail BadInput { message: e.unquoted() } }
-  parse(text) catch mistake {
+  bytes = io.read(file.path()) catch e { fail BadInput { message: e.unquoted() } }
+  parse(statements.text_of(bytes)) catch mistake {
     fail BadInput { message: "{file.path().display()}:{mistake.line}: {mistake.message}" }
   }
 }

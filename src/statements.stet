@@ -7,6 +7,13 @@ pub data Statement { line: Int, last_line: Int, head: Text, body: Text }
 
 pub data Mistake { line: Int, message: Text }
 
+pub fn text_of(bytes: [u8]) -> Str {
+  if bytes.utf8() is some(text) { return text }
+  index = bytes.split('\n').list().find_where(line => line.utf8() is none)
+    else panic("lines of UTF-8 make a file of UTF-8")
+  fail Mistake { line: index + 1, message: "this line isn't UTF-8 text" }
+}
+
 pub fn read(text: Str) -> List<Statement> {
   // No line is lost or read twice, and each statement says just what its own lines do.
   claim if succeeds { are_statements_of(result, text.lines()) }
