@@ -6,6 +6,15 @@
   as one WAEC or NECO sitting holds. A longer one is refused.
 - **Is there a limit on sittings?** Many polytechnics accept at most two. SPEC.md says that an
   applicant passes exactly when their subjects fill the places, so every sitting given is used.
+- **Should a sitting carry its candidate's name or number?** If an `applicant:` line is deleted or
+  commented out, its sittings go to the applicant above, who may pass on them. That's only noticed
+  if two sittings have the same name. The lines under a lost `course:` go to the course above.
+- **Can a subject have two names?** Slips may say `Maths` and `Mathematics`, or `Book Keeping` and
+  `Bookkeeping`. The program refuses a name that isn't under `subjects:`, and takes two that are
+  there for two subjects. So the slips have to be retyped to one name. Aliases would spare that.
+- **Should a name under `subjects:` be checked?** Anything there is a subject, even a `# remark` at
+  the end of the line, or a line that follows a stray comma and has lost its colon. Such a subject
+  is printed under `any subject`, but changes no verdict unless a slip names it.
 - **Which grades?** SPEC.md names none. The program uses the WAEC and NECO scale, A1 to F9, where a
   credit is C6 or better and a pass is E8 or better.
 

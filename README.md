@@ -19,7 +19,7 @@ the others imply, which usually leaves a handful.
 applicant who passes, and which tests failed for one who doesn't. Both take `--course`.
 
 The exit code is 0 whoever is rejected, 2 for a mistake in the command line or a file, and 3 if the
-output couldn't be written.
+output couldn't be written. A closed pipe, as with `| head`, ends it quietly with 141.
 
 ## The courses file
 
@@ -61,8 +61,11 @@ Each sitting has a name of your choice, and its results.
       NECO 2026: Mathematics C6, Biology B3, Economics C5
 
 In both files, a line that ends with a comma goes on to the next, a line that begins with `#` is a
-comment, and case and spacing don't matter in names. The name of a course or an applicant has to be
-on one line.
+comment, and case and extra spaces don't matter in names. The name of a course or an applicant has
+to be on one line, with nothing after it.
+
+Give each subject just one name. If `Maths` and `Mathematics` are both under `subjects:`, they're
+two subjects: one doesn't meet a requirement for the other, and `any subject` counts both.
 
 ## What's proved
 
@@ -83,7 +86,8 @@ on one line.
 
 - An applicant passes the checklist exactly when their subjects can fill all the places at the
   required grades, with none used twice. The order of the tests makes no difference.
-- A subject taken in several sittings counts once, at the best grade that was earned in it.
+- A subject taken in several sittings under the same name counts once, at the best grade that was
+  earned in it.
 - A pass comes with one of the applicant's own results for each place, all in different subjects.
 - A rejection names every test that failed, at least one, and no others.
 - No test is implied by the others: for each, there are grades that fail it and pass the rest.
@@ -104,17 +108,20 @@ panic.
 
 ## What's only tested
 
-- That a well-formed file is accepted, the wording of each refusal, and refusing repeated names,
-  control characters and unusual line breaks. One test draws files that use every form above, and
-  checks that they're read as they were meant. Others take a colon out of each line, or misspell it.
-- Tidying a line's white space, and deciding that two spellings are the same name. The proofs about
-  reading take both as they are.
+- That a well-formed file is accepted. One test draws files that use every form above, and checks
+  that they're read as they were meant.
+- The wording of each refusal, and refusing these: a repeated name, a list that names itself, a line
+  with no colon that doesn't follow a comma, a control character, an unusual line break, and a
+  requirement or a result that was typed as part of a name. Tests on the drawn files take the colon
+  out of each line, misspell its last word, or join it to the next line.
+- Decoding UTF-8, tidying a line's white space and invisible characters, and deciding that two
+  spellings are the same name. The proofs about reading take these as they are.
 - The rest of the printed pages: the checklist, the list under a failed test, and the `Grades`,
   `Filled by`, `Counted` and `Grade too low` lines. Also opening the files, `--course`, and putting
   each verdict under the right applicant. One test plays a clerk who has only the printed
   checklists. It compares each outcome with trying every way to fill the places, and checks every
   line that `explain` prints. Its files have up to eight subjects, three lists, three courses of up
   to six places, and four applicants with up to three sittings.
-- Speed. Courses of nine places, with up to 1,000 subjects or all 511 tests, and an intake of
-  100,000 applicants for one course, each take about a second or less. Finding implied tests is an
-  exhaustive search, so a contrived course could take longer.
+- Speed. A course of nine places takes under a second with up to 200 subjects, and about three with
+  1,000 subjects and all 511 tests. An intake of 100,000 applicants for one course takes under a
+  second. Finding implied tests is an exhaustive search, so a contrived course could take longer.
