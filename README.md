@@ -65,7 +65,13 @@ comment, and case and extra spaces don't matter in names. The name of a course o
 to be on one line, with nothing after it.
 
 Give each subject just one name. If `Maths` and `Mathematics` are both under `subjects:`, they're
-two subjects: one doesn't meet a requirement for the other, and `any subject` counts both.
+two subjects: one doesn't meet a requirement for the other, and `any subject` counts both. Anything
+under `subjects:` is a subject, even a remark or a line that was typed onto the end of the list.
+
+**Take care not to lose a heading.** If an `applicant:` line is deleted or commented out, its
+sittings go to the applicant above, who may pass on them. Sittings carry no candidate number, so
+that's only noticed if two have the same name. In the same way, a lost `course:` line gives its
+lines to the course above.
 
 ## What's proved
 
