@@ -1,10 +1,10 @@
 // Reads the file of applicants and their results. README.md describes its format.
 import ./courses { Catalog }
 import ./grades { Grade, Result, Subject }
+import ./sittings { Sitting }
 import ./statements { Mistake, Section, Statement, key, words_in }
 
-// `results` has every result from every sitting, so a subject may be there more than once.
-pub data Applicant { name: Text, results: List<Result> }
+pub data Applicant { name: Text, sittings: List<Sitting> }
 
 pub fn read(text: Str, catalog: Catalog) -> List<Applicant> {
   // Each section of the file gives one applicant, and no statement is outside those sections.
@@ -27,19 +27,19 @@ pub fn read(text: Str, catalog: Catalog) -> List<Applicant> {
   sections.named.map(section => read_applicant(section, catalog))
 }
 
-// The applicant has every result on their own slips, and no others.
+// The applicant has a sitting for each of their own slips, in order, and no others.
 spec fn is_applicant_of(applicant: Applicant, section: Section, catalog: Catalog) -> Bool {
   applicant.name == section.heading.body
-    and (every sitting in section.contents {
-      sitting.items() returns items and every item in items {
-        any each in applicant.results { spells(item, each, catalog) }
-      }
-    })
-    and every each in applicant.results {
-      any sitting in section.contents {
-        sitting.items() returns items and any item in items { spells(item, each, catalog) }
-      }
-    }
+    and applicant.sittings.size == section.contents.size
+    and every at, slip in section.contents { is_sitting_of(applicant.sittings[at], slip, catalog) }
+}
+
+// The sitting has the slip's name and every result on it, and no others.
+spec fn is_sitting_of(sitting: Sitting, slip: Statement, catalog: Catalog) -> Bool {
+  sitting.name == slip.head
+    and slip.items() returns items
+    and sitting.results.size == items.size
+    and every at, item in items { spells(item, sitting.results[at], catalog) }
 }
 
 // The item is the name of this result's subject, and then the label of its grade.
@@ -63,25 +63,21 @@ fn read_applicant(section: Section, catalog: Catalog) -> Applicant {
     fail section.heading.mistake("this applicant has no sittings")
   }
 
-  var results = List<Result>(), sittings = Set<Text>()
+  var sittings = List<Sitting>(), names = Set<Text>()
   for sitting in section.contents {
     // This often means that an "applicant:" line is missing, which would pool two people's results.
-    if not sittings.add(key(sitting.head)) {
+    if not names.add(key(sitting.head)) {
       fail sitting.mistake("this applicant already has a sitting called \"{sitting.head}\"")
     }
 
-    results.append(read_sitting(sitting, catalog))
+    sittings.push(read_sitting(sitting, catalog))
   }
 
-  Applicant { name: section.heading.body, results }
+  Applicant { name: section.heading.body, sittings }
 }
 
-fn read_sitting(sitting: Statement, catalog: Catalog) -> List<Result> {
-  claim if succeeds {
-    sitting.items() returns items
-      and result.size == items.size
-      and every at, item in items { spells(item, result[at], catalog) }
-  }
+fn read_sitting(sitting: Statement, catalog: Catalog) -> Sitting {
+  claim if succeeds { is_sitting_of(result, sitting, catalog) }
 
   if key(sitting.head).starts_with("applicant ") {
     fail sitting.mistake(`expected a colon straight after "applicant"`)
@@ -102,7 +98,7 @@ fn read_sitting(sitting: Statement, catalog: Catalog) -> List<Result> {
     results.push(Result { subject, grade })
   }
 
-  results
+  Sitting { name: sitting.head, results }
 }
 
 // Whether the name has a subject in it, followed by a grade.

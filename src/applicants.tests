@@ -9,7 +9,11 @@ fn mistake_in(text: Str) -> Text {
   "none"
 }
 
-test "an applicant has the results of all their sittings" {
+fn maths(name: Str, grade: Grade) -> Sitting {
+  Sitting { name, results: [Result { subject: 0, grade }] }
+}
+
+test "an applicant has all their sittings, each with its own results" {
   text = """
     applicant: Ọláolúwa, Adé
       WAEC 2025: Maths F9, fine art b2
@@ -17,14 +21,11 @@ test "an applicant has the results of all their sittings" {
     Applicant: Musa
       WAEC 2025: Maths A1
     """
-  resat: List<Result> = [
-    Result { subject: 0, grade: :f9 },
-    Result { subject: 1, grade: :b2 },
-    Result { subject: 0, grade: :c6 },
-  ]
+  waec: List<Result> = [Result { subject: 0, grade: :f9 }, Result { subject: 1, grade: :b2 }]
+  resat: List<Sitting> = [Sitting { name: "WAEC 2025", results: waec }, maths("NECO 2026", :c6)]
   expected: List<Applicant> = [
-    Applicant { name: "Ọláolúwa, Adé", results: resat },
-    Applicant { name: "Musa", results: [Result { subject: 0, grade: :a1 }] },
+    Applicant { name: "Ọláolúwa, Adé", sittings: resat },
+    Applicant { name: "Musa", sittings: [maths("WAEC 2025", :a1)] },
   ]
   expect read(text, catalog()) == expected
 }
@@ -63,7 +64,7 @@ test "a heading that ends with a comma doesn't swallow a sitting that has lost i
 
 test "a name can end with a comma if no line is lost by it" {
   expect read("applicant: Bello,\nWAEC: Maths C6", catalog())
-    == [Applicant { name: "Bello,", results: [Result { subject: 0, grade: :c6 }] }]
+    == [Applicant { name: "Bello,", sittings: [maths("WAEC", :c6)] }]
 }
 
 test "a sitting that's typed on the heading's line isn't lost in the applicant's name" {
@@ -86,12 +87,12 @@ test "a name can have a colon, a subject or a grade in it" {
   name = each("Musa (exam no: 42)", "Musa, Hall: B2", "Musa, Fine Art", "Aftermaths C6")
   sitting = each("Maths resit", "Centre B2", "Applicant's second")
   expect read("applicant: {name}\n{sitting}: Maths C6", catalog())
-    == [Applicant { name, results: [Result { subject: 0, grade: :c6 }] }]
+    == [Applicant { name, sittings: [maths(sitting, :c6)] }]
 }
 
 test "an invisible character doesn't bring back a sitting that was commented out" {
   expect read("applicant: Ada\nWAEC: Maths F9\n\u{200b}# withdrawn: Maths A1", catalog())
-    == [Applicant { name: "Ada", results: [Result { subject: 0, grade: :f9 }] }]
+    == [Applicant { name: "Ada", sittings: [maths("WAEC", :f9)] }]
 }
 
 test "two files from a Windows editor can be joined" {

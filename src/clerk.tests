@@ -94,7 +94,7 @@ fn Slips.counted(self, minimums: [Grade?]) -> List<Text> {
 fn Page.heading(edit self, applicant: DrawnApplicant, subjects: [Text]) -> Slips {
   var best = List<Grade?>(), items = List<Text>()
   for subject, name in subjects {
-    taken = applicant.results.filter(each => each.subject == subject)
+    taken = applicant.results().filter(each => each.subject == subject)
     best.push(taken.min_by(each => each.grade.label)?.grade)
     grade = best[subject] else continue
     note = if taken.size == 1 { "" } else { " (best of {taken.size} sittings)" }
@@ -193,7 +193,7 @@ test "the drawn files have plenty of passes, rejections and impossible courses" 
       continue
     }
 
-    held = best_grades(intake.applicants[0].results, intake.subjects.size)
+    held = best_grades(intake.applicants[0].results(), intake.subjects.size)
     if model_admits(intake.courses[0].places(), held) { passes += 1 } else { rejections += 1 }
   }
 

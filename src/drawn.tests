@@ -4,6 +4,7 @@ import random { Rng }
 import ./grades { Grade, Result, Subject }
 import ./model { model_admits }
 import ./requirement { Place }
+import ./sittings { Sitting }
 
 pub data Intake {
   subjects: List<Text>,
@@ -18,7 +19,7 @@ pub data DrawnCourse { name: Text, lines: List<Line> }
 // `head` and `items` are the line's own words, and `place` is what it asks for `count` times.
 pub data Line { head: Text, items: List<Text>, count: Size, place: Place }
 
-pub data DrawnApplicant { name: Text, results: List<Result> }
+pub data DrawnApplicant { name: Text, sittings: List<Sitting> }
 
 // A subject, a named list or "any subject".
 data Term { name: Text, subjects: List<Subject> }
@@ -41,6 +42,10 @@ const applicant_names: List<Text> = ["Musa Bello", "Bello,", "Ọláolúwa, Adé
 
 pub fn DrawnCourse.places(self) -> List<Place> {
   @lines.flat_map(line => List.filled(line.count, line.place))
+}
+
+pub fn DrawnApplicant.results(self) -> List<Result> {
+  @sittings.flat_map(sitting => sitting.results)
 }
 
 pub fn Intake.has_impossible_course(self) -> Bool {
@@ -110,15 +115,15 @@ fn Writer.minimum(edit self) -> (Text, Grade) {
 
 fn Writer.applicant(edit self, name: Str, subjects: [Text]) -> DrawnApplicant {
   @statement(@any_case("applicant"), [name])
-  var results = List<Result>()
+  var sittings = List<Sitting>()
   for sitting in @some_of<Text>(["WAEC 2025", "NECO 2025", "WAEC 2026"], 3) {
     taken = @some_of(List.filled_by(subjects.size, s => s), subjects.size)
     slip = taken.map(subject => Result { subject, grade: @grade() })
     @statement(sitting, slip.map(each => @any_case("{subjects[each.subject]} {each.grade.label}")))
-    results.append(slip)
+    sittings.push(Sitting { name: sitting, results: slip })
   }
 
-  DrawnApplicant { name, results }
+  DrawnApplicant { name, sittings }
 }
 
 // Writes a statement with untidy spacing, and sometimes on several lines.

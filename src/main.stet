@@ -67,7 +67,7 @@ fn print_explanations(courses_file: cli.File, applicants_file: cli.File, selecti
       add(report.applicant_heading(applicant, catalog.subjects))
       for c, course in chosen {
         add("\n")
-        add(report.explanation(course, checklists[c], applicant.results, catalog.subjects))
+        add(report.explanation(course, checklists[c], applicant.sittings, catalog.subjects))
       }
     }
   )

@@ -21,8 +21,8 @@ test "drawn files are read as they were meant" (seed: u64) {
 
   catalog = courses.read(intake.courses_file)
   expect_courses(catalog, intake)
-  expect applicants.read(intake.applicants_file, catalog).map(each => (each.name, each.results))
-    == intake.applicants.map(each => (each.name, each.results))
+  expect applicants.read(intake.applicants_file, catalog).map(each => (each.name, each.sittings))
+    == intake.applicants.map(each => (each.name, each.sittings))
 }
 
 // Returns a copy of the file for each line that `change` alters, other than the comments.

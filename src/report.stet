@@ -5,6 +5,7 @@ import ./counting { Test, tally }
 import ./courses { Course }
 import ./grades { Grade, Result, Subject, best_grades, meets }
 import ./requirement { can_fill }
+import ./sittings { Sitting, all_results }
 
 const page_width = 80
 
@@ -22,10 +23,11 @@ pub fn checklist_page(course: Str, checklist: Checklist, subjects: [Text]) -> Te
 
 // The applicant's name, and the one grade that counts in each of their subjects.
 pub fn applicant_heading(applicant: Applicant, subjects: [Text]) -> Text {
+  results = all_results(applicant.sittings)
   var items = List<Text>()
-  for subject, best in best_grades(applicant.results, subjects.size) {
+  for subject, best in best_grades(results, subjects.size) {
     grade = best else continue
-    sittings = applicant.results.count(each => each.subject == subject)
+    sittings = results.count(each => each.subject == subject)
     note = if sittings > 1 { " (best of {sittings} sittings)" } else { "" }
     items.push(graded(Result { subject, grade }, subjects) + note)
   }
@@ -36,7 +38,7 @@ pub fn applicant_heading(applicant: Applicant, subjects: [Text]) -> Text {
 pub fn explanation(
   course: Course,
   checklist: Checklist,
-  results: [Result],
+  sittings: [Sitting],
   subjects: [Text],
 ) -> Text {
   // The checklist is the one that was compiled for this course.
@@ -45,7 +47,7 @@ pub fn explanation(
   // The first line says "passes" if the applicant can fill the course's places, or else "rejected".
   claim if can_fill(
     course.requirement.places,
-    best_grades(results, course.requirement.subject_count),
+    best_grades(all_results(sittings), course.requirement.subject_count),
   ) {
     result.starts_with("  {course.name}: passes\n")
   } else {
@@ -53,13 +55,14 @@ pub fn explanation(
   }
 
   // A rejection goes on to give just the failed tests, by their numbers, on the grades as judged.
-  claim if checklist.judge(results) is :rejected(failed) {
-    best = best_grades(results, course.requirement.subject_count)
+  claim if checklist.judge(all_results(sittings)) is :rejected(failed) {
+    best = best_grades(all_results(sittings), course.requirement.subject_count)
     result
       == "  {course.name}: rejected\n"
         + failed.map(at => failure(at + 1, checklist.tests[at], best, subjects)).join("")
   }
 
+  results = all_results(sittings)
   match checklist.judge(results) {
     :passed(used) => "  {course.name}: passes\n{filled_places(course, used, subjects)}"
     :rejected(failed) => {
