@@ -97,6 +97,21 @@ pub fn Checklist.judge(self, results: [Result]) -> Verdict {
   }))
 }
 
+// Whether `judge` would pass these results. It's quicker, since it goes through no tests.
+pub fn admits(requirement: Requirement, results: [Result]) -> Bool {
+  require results.all(each => each.subject < requirement.subject_count)
+  claim result == can_enter(requirement.places, results)
+  claim never panics
+  claim terminates
+
+  held = best_grades(results, requirement.subject_count)
+  matching.fill(requirement.places, held) is :filled(_)
+}
+
+pub spec fn can_enter(places: [Place], results: [Result]) -> Bool {
+  any used: List<Result> { earns_entry(places, results, used) }
+}
+
 // The rule for entry, in terms of the result slips alone. used[p] is the result that fills place p.
 spec fn earns_entry(places: [Place], results: [Result], used: [Result]) -> Bool {
   used.size == places.size and used.all_distinct(each => each.subject) and every p, each in used {

@@ -4,14 +4,7 @@ fn checklist_of(lists: [Str]) -> Checklist {
   compile(Requirement { subject_count: lists[0].size, places: places_of(lists) })
 }
 
-fn sitting(held: [Grade?]) -> List<Result> {
-  var results = List<Result>()
-  for subject, grade in held {
-    if grade is some(earned) { results.push(Result { subject, grade: earned }) }
-  }
-
-  results
-}
+fn sitting(held: [Grade?]) -> List<Result> { model.sitting_of(held).results }
 
 test "mathematics, two sciences and two others make three tests" {
   checklist = checklist_of(["6------", "-666---", "-666---", "6666666", "6666666"])
@@ -58,6 +51,7 @@ test "every small applicant gets the model's verdict, and each test stops someon
   for held in everyone() {
     verdict = checklist.judge(sitting(held))
     expect (verdict is :passed(_)) == model_admits(checklist.requirement.places, held)
+    expect (verdict is :passed(_)) == admits(checklist.requirement, sitting(held))
     if verdict is :rejected(failed) and failed.size == 1 { sole_failures.add(failed[0]) }
   }
 

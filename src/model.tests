@@ -1,6 +1,7 @@
 // Small cases for the tests, and a slow model of SPEC.md that calls none of the program's code.
-import ./grades { Grade }
+import ./grades { Grade, Result }
 import ./requirement { Place, Requirement }
+import ./sittings { Sitting }
 
 // Five subjects and three grades, so that generated lists often overlap.
 pub const subject_count = 5
@@ -30,6 +31,15 @@ pub fn places_of(lists: [Str]) -> List<Place> {
   lists.map(list => Place { minimums: grades_of(list) })
 }
 
+pub fn sitting_of(held: [Grade?]) -> Sitting {
+  var results = List<Result>()
+  for subject, grade in held {
+    if grade is some(earned) { results.push(Result { subject, grade: earned }) }
+  }
+
+  Sitting { name: "WAEC", results }
+}
+
 // Tries every way of giving each place a different subject.
 pub fn model_admits(places: [Place], held: [Grade?]) -> Bool {
   first = places.first() else return true
@@ -42,4 +52,31 @@ pub fn model_admits(places: [Place], held: [Grade?]) -> Bool {
   }
 
   false
+}
+
+pub fn model_grades(sittings: [Sitting], count: Size) -> List<Grade?> {
+  results = sittings.flat_map(sitting => sitting.results)
+  List.filled_by(
+    count,
+    s => results.filter(each => each.subject == s).min_by(each => each.grade.label)?.grade,
+  )
+}
+
+// Every way to take some of `count` sittings, the smallest first, and then the earliest.
+pub fn model_choices(count: Size) -> List<List<Size>> {
+  positions: List<Size> = List.filled_by(count, at => at)
+  var all = List.filled_by((1 << count) - 1, n => positions.filter(at => ((n + 1) >> at) % 2 == 1))
+  all.sort()
+  all.sort_by(choice => choice.size)
+  all
+}
+
+pub fn model_choice(places: [Place], sittings: [Sitting], limit: Int) -> List<Size>? {
+  count = places.first()?.minimums.size else subject_count
+  for choice in model_choices(sittings.size) {
+    held = model_grades(choice.map(at => sittings[at]), count)
+    if choice.size <= limit and model_admits(places, held) { return choice }
+  }
+
+  none
 }
