@@ -3,6 +3,7 @@ import ./grades { Grade, Subject }
 import ./hall
 import ./matching
 import ./requirement { Place, Requirement, can_fill, max_places }
+import ./sittings { Limit }
 import ./statements { Mistake, Section, Statement, key }
 
 // A subject's number is its position in `subjects`.
@@ -22,14 +23,15 @@ pub type Catalog {
 type Meanings = Map<Text, Meaning>  // by the key of each name
 type Meaning = subject(Subject) | list(List<Subject>)
 
-// sources[p] is the statement that asked for place p.
-pub data Course { name: Text, requirement: Requirement, sources: List<Statement> }
+// sources[p] is the statement that asked for place p. `limit` is none if any number of sittings
+// will do.
+pub data Course { name: Text, requirement: Requirement, sources: List<Statement>, limit: Limit? }
 
 pub fn read(text: Str) -> Catalog {
   // The subjects and the lists are the ones that the top of the file gives.
   claim if succeeds {
     statements.sections(statements.read(text), "course") returns sections
-      and are_defined_by(result.subjects, result.meanings, sections.preamble)
+      and are_defined_by(result.subjects, result.meanings, without_limits(sections.preamble))
   }
 
   // Each section of the file gives one course, whose places are the ones that its lines ask for.
@@ -41,22 +43,35 @@ pub fn read(text: Str) -> Catalog {
       }
   }
 
+  // A course has its own limit on sittings, or else the general one, or else none.
+  claim if succeeds {
+    statements.sections(statements.read(text), "course") returns sections
+      and result.courses.size == sections.named.size
+      and any general: Limit? {
+        is_limit_in(sections.preamble, general, none) and every at, section in sections.named {
+          is_limit_in(section.contents, result.courses[at].limit, general)
+        }
+      }
+  }
+
   sections = statements.sections(statements.read(text), "course")
-  first = sections.preamble.first()
+  definitions = sections.preamble.filter(statement => not is_limit(statement))
+  first = definitions.first()
     else fail Mistake { line: 1, message: `the file must begin with "subjects:"` }
   if key(first.head) != "subjects" { fail first.mistake(`the file must begin with "subjects:"`) }
 
   var catalog = Catalog {}
   catalog.add_subjects(first)
-  for at, statement in sections.preamble[1..] {
+  for at, statement in definitions[1..] {
     // A name is never defined twice, so a later list can't change what an earlier one means.
-    invariant are_defined_by(catalog.subjects, catalog.meanings, sections.preamble[..at + 1])
+    invariant are_defined_by(catalog.subjects, catalog.meanings, definitions[..at + 1])
 
-    catalog.add_list(statement, proof_only(sections.preamble[..at + 1]))
+    catalog.add_list(statement, proof_only(definitions[..at + 1]))
   }
 
+  general = read_limit(sections.preamble, none)
   if sections.named.is_empty() { fail first.mistake(`no "course:" follows the subjects`) }
-  catalog.courses = sections.named.map(section => catalog.read_course(section))
+  catalog.courses = sections.named.map(section => catalog.read_course(section, general))
   catalog
 }
 
@@ -113,9 +128,9 @@ spec fn is_course_of(
 ) -> Bool {
   course.name == section.heading.body
     and course.requirement.subject_count == subject_count
-    and course.sources == sources_of(section.contents)
+    and course.sources == sources_of(without_limits(section.contents))
     and course.requirement.places.size == course.sources.size
-    and (every line in section.contents { count_in(line) >= 1 })
+    and (every line in without_limits(section.contents) { count_in(line) >= 1 })
     and (any held: List<Grade?> { can_fill(course.requirement.places, held) })
     and every p, place in course.requirement.places {
       is_place_of(place, course.sources[p], meanings)
@@ -147,6 +162,21 @@ spec fn is_minimum_in(line: Statement, grade: Grade) -> Bool {
   (word == "credit" and grade.label == "C6")
     or (word == "pass" and grade.label == "E8")
     or word.lower_ascii() == grade.label.lower_ascii()
+}
+
+spec fn without_limits(lines: [Statement]) -> [Statement] {
+  lines.filter(line => key(line.head) != "sittings")
+}
+
+// One of the lines states this limit and no other line states any, or else it's the inherited one.
+spec fn is_limit_in(lines: [Statement], limit: Limit?, inherited: Limit?) -> Bool {
+  stated = lines.filter(line => key(line.head) == "sittings")
+  if stated.size == 0 { return limit == inherited }
+  word = key(stated[0].body)
+  stated.size == 1 and match limit {
+    some(most) => word.size == 1 and Int(word[0]) - '0' == most
+    none => word == "any"
+  }
 }
 
 pub fn Catalog.subject_named(self, name: Str) -> Subject? {
@@ -221,19 +251,26 @@ fn Catalog.members(self, statement: Statement) -> List<Subject> {
   members.keys()
 }
 
-fn Catalog.read_course(self, section: Section) -> Course {
+fn Catalog.read_course(self, section: Section, general: Limit?) -> Course {
   claim if succeeds { is_course_of(result, section, @meanings, @subjects.size) }
+  claim if succeeds { is_limit_in(section.contents, result.limit, general) }
 
   heading = section.heading
   if has_requirement(heading.body) {
     fail heading.mistake("the course's name has a requirement in it, which needs a line of its own")
   }
 
-  if section.contents.is_empty() { fail heading.mistake("this course asks for no subjects") }
+  if has_limit(heading.body) {
+    fail heading.mistake("the course's name has a limit in it, which needs a line of its own")
+  }
+
+  limit = read_limit(section.contents, general)
+  lines = section.contents.filter(statement => not is_limit(statement))
+  if lines.is_empty() { fail heading.mistake("this course asks for no subjects") }
 
   var places = List<Place>(), sources = List<Statement>()
-  for at, statement in section.contents {
-    invariant sources == sources_of(section.contents[..at]) and places.size == sources.size
+  for at, statement in lines {
+    invariant sources == sources_of(lines[..at]) and places.size == sources.size
     invariant every p, place in places { is_place_of(place, sources[p], @meanings) }
 
     (count, minimum) = read_count_and_grade(statement)
@@ -246,7 +283,7 @@ fn Catalog.read_course(self, section: Section) -> Course {
   }
 
   requirement = Requirement { subject_count: @subjects.size, places }
-  course = Course { name: heading.body, requirement, sources }
+  course = Course { name: heading.body, requirement, sources, limit }
   course.refuse_if_impossible(heading)
   course
 }
@@ -296,6 +333,37 @@ fn has_requirement(name: Str) -> Bool {
     words[at - 2].bytes.last() is some('0'..='9')
       and words[at - 1] == "at"
       and minimum_named(words[at]) is not none
+  }
+}
+
+fn is_limit(statement: Statement) -> Bool { key(statement.head) == "sittings" }
+
+// Returns the limit that's stated among these lines, or the inherited one if they don't state any.
+fn read_limit(lines: [Statement], inherited: Limit?) -> Limit? {
+  claim if succeeds { is_limit_in(lines, result, inherited) }
+
+  stated = lines.filter(line => is_limit(line))
+  first = stated.first() else return inherited
+  limit: Limit? = match key(first.body) {
+    "1" => 1
+    "2" => 2
+    "3" => 3
+    "any" => none
+    else => fail first.mistake(`expected 1, 2, 3 or any after "sittings:"`)
+  }
+
+  if stated.get(1) is some(second) {
+    fail second.mistake("line {first.line} already gives the limit on sittings")
+  }
+
+  limit
+}
+
+// Whether the name has words such as "sittings: 2" in it, even with no space before them.
+fn has_limit(name: Str) -> Bool {
+  words = statements.words_in(name)
+  any at in 1..words.size {
+    words[at - 1].ends_with("sittings") and words[at] is "1" | "2" | "3" | "any"
   }
 }
 

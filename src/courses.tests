@@ -92,3 +92,65 @@ test "an invisible character doesn't make a second subject" {
   expect mistake_in("subjects: Biology, Biology\u{200b}\ncourse: X\n2 at credit: any subject")
     == `1: "Biology" is already the name of a subject or a list`
 }
+
+fn limits_in(text: Str) -> Text {
+  read(text).courses.map(course => "{course.limit else 0}".replace("0", "any")).join(" ")
+}
+
+test "a course's own limit replaces the general one, wherever it is among the course's lines" {
+  courses = """
+    course: A
+      sittings: 3
+      1 at pass: Maths
+    course: B
+      1 at pass: Maths
+      Sittings : ANY
+      1 at pass: Physics
+    course: C
+      1 at pass: Maths
+      sittings: 1
+    course: D
+      1 at pass: Maths
+    """
+  expect limits_in("{preamble}sittings: 2\n{courses}") == "3 any 1 2"
+  expect limits_in("{preamble}{each("", "sittings: any\n")}{courses}") == "3 any 1 any"
+}
+
+test "the general limit can be anywhere before the first course" {
+  var lines: List<Text> = ["subjects: A", "list B: A", "list C: B"]
+  lines.insert(each(0..=3), "sittings: 2")
+  expect limits_in("{lines.join("\n")}\ncourse: X\n1 at pass: C") == "2"
+}
+
+test "a limit is 1, 2, 3 or any" {
+  value = each("0", "4", "-1", "+2", "02", "2.0", "two", "", "2,", "1, 2", "2 # remark", "none")
+  message = `expected 1, 2, 3 or any after "sittings:"`
+  expect mistake_in_course("1 at pass: Maths\nsittings: {value}") == "5: {message}"
+  expect mistake_in("{preamble}sittings: {value}\ncourse: X\nsittings: 1\n1 at pass: Maths")
+    == "3: {message}"
+}
+
+test "a second limit is refused, even if it says the same" {
+  (first, second) = (each("sittings: 2", "sittings: any"), each("sittings: 2", "SITTINGS: any"))
+  expect mistake_in_course("{first}\n1 at pass: Maths\n{second}")
+    == "6: line 4 already gives the limit on sittings"
+  expect mistake_in("{first}\n{preamble}{second}\ncourse: X\n1 at pass: Maths")
+    == "4: line 1 already gives the limit on sittings"
+}
+
+test "a limit doesn't stand in for the subjects, or for a course's requirement" {
+  expect mistake_in_course("sittings: 2") == "3: this course asks for no subjects"
+  expect mistake_in("sittings: 2\ncourse: X") == `1: the file must begin with "subjects:"`
+}
+
+test "a limit that's typed on the heading's line isn't lost in the course's name" {
+  name = each("X sittings: 2", "X, SITTINGS : any", "Xsittings:1", "X sittings 3")
+  expect mistake_in("{preamble}course: {name}\n1 at credit: Physics")
+    == "3: the course's name has a limit in it, which needs a line of its own"
+}
+
+test "a course, a list or a subject can have sittings in its name" {
+  name = each("ND Art (2 sittings)", "Two sittings: Art", "Sittings", "June sittings 2026")
+  text = "subjects: Sittings\nlist Two sittings: Sittings\ncourse: {name}\n1 at pass: Two sittings"
+  expect read(text).courses[0].name == name and limits_in(text) == "any"
+}

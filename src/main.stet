@@ -49,9 +49,7 @@ fn print_checklists(courses_file: cli.File, selection: Selection) {
   io.with_stdout(
     add => for at, course in chosen {
       if at > 0 { add("\n\n") }
-      add(
-        report.checklist_page(course.name, checklist.compile(course.requirement), catalog.subjects)
-      )
+      add(report.checklist_page(course, checklist.compile(course.requirement), catalog.subjects))
     }
   )
 }

@@ -9,10 +9,15 @@ import ./sittings { Sitting, all_results }
 
 const page_width = 80
 
-pub fn checklist_page(course: Str, checklist: Checklist, subjects: [Text]) -> Text {
-  var page = "{course}\n"
+pub fn checklist_page(course: Course, checklist: Checklist, subjects: [Text]) -> Text {
+  var page = "{course.name}\n"
   page.add("A subject may count in several tests, but only once in each, at its best grade.\n")
   page.add("Do the tests in any order. The applicant passes only if every box is ticked.\n")
+  if course.limit is some(limit) {
+    page.add("Sittings allowed: {limit}. Use the same choice of sittings for every test.\n")
+    page.add("Reject the applicant only if every choice fails.\n")
+  }
+
   for at, test in checklist.tests {
     page.add("\n[ ] Test {at + 1}: at least {test.need} from this list\n")
     page.add(test_list(test, subjects))
