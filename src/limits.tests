@@ -64,3 +64,142 @@ test "a limit of no sittings is refused" with scenarios {
   stderr = "entry: courses:4: expected 1, 2, 3 or any after \"sittings:\"\n"
   expect_run("checklist courses", courses, "", CommandResult { exit_code: 2, stderr })
 }
+
+test "a pass uses the fewest sittings, and is filled from their grades alone" with scenarios {
+  courses = """
+    course: ND Science
+      1 at credit: English
+      1 at credit: Mathematics
+      2 at credit: Physics, Chemistry, Biology
+      sittings: 2
+    """
+  applicants = """
+    applicant: Ada Obi
+      WAEC 2025: English A1, Mathematics B2, Physics F9
+      NECO 2026: English C6, Mathematics C5, Physics C4, Chemistry C6
+    applicant: Musa Bello
+      WAEC 2024: English C6, Physics C5
+      NECO 2025: English B2, Physics B3
+      GCE 2026: Mathematics C4, Physics C4, Biology C6
+    """
+  stdout = """
+    Ada Obi
+      Grades: English A1 (best of 2 sittings), Mathematics B2 (best of 2 sittings),
+        Physics C4 (best of 2 sittings), Chemistry C6
+
+      ND Science: passes
+        Using: NECO 2026
+        1 at credit: English
+          Filled by: English C6
+        1 at credit: Mathematics
+          Filled by: Mathematics C5
+        2 at credit: Physics, Chemistry, Biology
+          Filled by: Physics C4, Chemistry C6
+
+
+    Musa Bello
+      Grades: English B2 (best of 2 sittings), Mathematics C4,
+        Physics B3 (best of 3 sittings), Biology C6
+
+      ND Science: passes
+        Using: WAEC 2024, GCE 2026
+        1 at credit: English
+          Filled by: English C6
+        1 at credit: Mathematics
+          Filled by: Mathematics C4
+        2 at credit: Physics, Chemistry, Biology
+          Filled by: Physics C4, Biology C6
+
+    """
+  expect_run("explain courses applicants", courses, applicants, CommandResult { stdout })
+}
+
+test "someone who needs too many sittings is shown what each choice fails" with scenarios {
+  courses = """
+    sittings: 2
+    course: ND Science
+      1 at credit: English
+      1 at credit: Mathematics
+      2 at credit: Physics, Chemistry, Biology
+    """
+  applicants = """
+    applicant: Tolu Adeyemi
+      WAEC 2024: English C5, Mathematics E8, Physics C6
+      NECO 2025: Mathematics C6, Physics B3, Chemistry D7
+      GCE 2026: Chemistry C4
+    """
+  stdout = """
+    Tolu Adeyemi
+      Grades: English C5, Mathematics C6 (best of 2 sittings),
+        Physics B3 (best of 2 sittings), Chemistry C4 (best of 2 sittings)
+
+      ND Science: rejected
+        Needs more sittings than the 2 allowed
+        Using: WAEC 2024, NECO 2025
+          Fails test 3: needs at least 2 from this list, and has 1
+            C6 or better: Physics, Chemistry, Biology
+            Counted: Physics B3
+            Grade too low: Chemistry D7
+        Using: WAEC 2024, GCE 2026
+          Fails test 2: needs at least 1 from this list, and has 0
+            C6 or better: Mathematics
+            Grade too low: Mathematics E8
+        Using: NECO 2025, GCE 2026
+          Fails test 1: needs at least 1 from this list, and has 0
+            C6 or better: English
+
+    """
+  expect_run("explain courses applicants", courses, applicants, CommandResult { stdout })
+}
+
+test "the limit is given as the reason only where it is the reason" with scenarios {
+  courses = """
+    course: ND Statistics
+      sittings: 1
+      1 at credit: English
+      1 at credit: Mathematics
+      1 at credit: Physics
+    course: ND Nursing
+      sittings: 1
+      1 at credit: English
+      2 at credit: Chemistry, Biology
+    course: Pre-ND
+      1 at credit: English
+      1 at credit: Mathematics
+    """
+  applicants = """
+    applicant: Ngozi Eze
+      WAEC 2025: English C4, Biology C6
+      NECO 2026: English D7, Mathematics B3, Physics C5, Biology B2
+    """
+  stdout = """
+    Ngozi Eze
+      Grades: English C4 (best of 2 sittings), Mathematics B3, Physics C5,
+        Biology B2 (best of 2 sittings)
+
+      ND Statistics: rejected
+        Needs more sittings than the 1 allowed
+        Using: WAEC 2025
+          Fails test 2: needs at least 1 from this list, and has 0
+            C6 or better: Mathematics
+          Fails test 3: needs at least 1 from this list, and has 0
+            C6 or better: Physics
+        Using: NECO 2026
+          Fails test 1: needs at least 1 from this list, and has 0
+            C6 or better: English
+            Grade too low: English D7
+
+      ND Nursing: rejected
+        Fails test 2: needs at least 2 from this list, and has 1
+          C6 or better: Chemistry, Biology
+          Counted: Biology B2
+
+      Pre-ND: passes
+        1 at credit: English
+          Filled by: English C4
+        1 at credit: Mathematics
+          Filled by: Mathematics B3
+
+    """
+  expect_run("explain courses applicants", courses, applicants, CommandResult { stdout })
+}

@@ -4,8 +4,10 @@ import ./checklist { Checklist }
 import ./counting { Test, tally }
 import ./courses { Course }
 import ./grades { Grade, Result, Subject, best_grades, meets }
-import ./requirement { can_fill }
-import ./sittings { Sitting, all_results }
+import ./sittings {
+  Choice, Limit, Sitting, all_results, choices, chosen_results, fewest, is_admitted, is_choice,
+  is_within_limit, will_do,
+}
 
 const page_width = 80
 
@@ -20,7 +22,7 @@ pub fn checklist_page(course: Course, checklist: Checklist, subjects: [Text]) ->
 
   for at, test in checklist.tests {
     page.add("\n[ ] Test {at + 1}: at least {test.need} from this list\n")
-    page.add(test_list(test, subjects))
+    page.add(test_list(6, test, subjects))
   }
 
   page
@@ -49,33 +51,110 @@ pub fn explanation(
   // The checklist is the one that was compiled for this course.
   proved require checklist.requirement == course.requirement
 
-  // The first line says "passes" if the applicant can fill the course's places, or else "rejected".
-  claim if can_fill(
-    course.requirement.places,
-    best_grades(all_results(sittings), course.requirement.subject_count),
-  ) {
+  // The first line says "passes" if the applicant can fill the course's places from sittings that
+  // it allows, or else "rejected".
+  claim if is_admitted(course.requirement.places, sittings, course.limit) {
     result.starts_with("  {course.name}: passes\n")
   } else {
     result.starts_with("  {course.name}: rejected\n")
   }
 
-  // A rejection goes on to give just the failed tests, by their numbers, on the grades as judged.
+  // Someone who fails on all their sittings together is given just the tests that those fail.
   claim if checklist.judge(all_results(sittings)) is :rejected(failed) {
-    best = best_grades(all_results(sittings), course.requirement.subject_count)
     result
       == "  {course.name}: rejected\n"
-        + failed.map(at => failure(at + 1, checklist.tests[at], best, subjects)).join("")
+        + failures(4, checklist, failed, all_results(sittings), subjects)
+  }
+
+  // Anyone else's verdict on a limited course is worded from their choices of sittings.
+  claim if checklist.judge(all_results(sittings)) is :passed(_) and course.limit is some(limit) {
+    result == match fewest(course.requirement, sittings, limit) {
+      some(choice) => pass_on_choice(course, checklist, sittings, choice, subjects)
+      none => rejection_for_limit(course, checklist, sittings, limit, subjects)
+    }
   }
 
   results = all_results(sittings)
   match checklist.judge(results) {
-    :passed(used) => "  {course.name}: passes\n{filled_places(course, used, subjects)}"
-    :rejected(failed) => {
-      held = best_grades(results, course.requirement.subject_count)
-      reasons = failed.map(at => failure(at + 1, checklist.tests[at], held, subjects))
-      "  {course.name}: rejected\n{reasons.join("")}"
+    :rejected(failed) =>
+      "  {course.name}: rejected\n{failures(4, checklist, failed, results, subjects)}"
+    :passed(used) => {
+      limit =
+        course.limit else return "  {course.name}: passes\n{filled_places(course, used, subjects)}"
+
+      match fewest(course.requirement, sittings, limit) {
+        some(choice) => pass_on_choice(course, checklist, sittings, choice, subjects)
+        none => rejection_for_limit(course, checklist, sittings, limit, subjects)
+      }
     }
   }
+}
+
+fn pass_on_choice(
+  course: Course,
+  checklist: Checklist,
+  sittings: [Sitting],
+  choice: Choice,
+  subjects: [Text],
+) -> Text {
+  proved require will_do(checklist.requirement.places, sittings, choice)
+
+  // The places are filled from the same sittings that are named.
+  claim checklist.judge(chosen_results(sittings, choice)) is :passed(used)
+    and result
+      == "  {course.name}: passes\n"
+        + using(sittings, choice)
+        + filled_places(course, used, subjects)
+
+  :passed(used) = checklist.judge(chosen_results(sittings, choice)) else {
+    panic("this choice fills the places")
+  }
+
+  "  {course.name}: passes\n{using(sittings, choice)}{filled_places(course, used, subjects)}"
+}
+
+fn rejection_for_limit(
+  course: Course,
+  checklist: Checklist,
+  sittings: [Sitting],
+  limit: Limit,
+  subjects: [Text],
+) -> Text {
+  proved require not is_within_limit(checklist.requirement.places, sittings, limit)
+
+  // Every choice of as many sittings as the limit is given, in order.
+  claim result
+    == "  {course.name}: rejected\n    Needs more sittings than the {limit} allowed\n"
+      + choices(sittings.size, limit)
+        .map(choice => failed_choice(checklist, sittings, choice, subjects))
+        .join("")
+
+  reasons = choices(sittings.size, limit)
+    .map(choice => failed_choice(checklist, sittings, choice, subjects))
+  "  {course.name}: rejected\n    Needs more sittings than the {limit} allowed\n{reasons.join("")}"
+}
+
+fn failed_choice(
+  checklist: Checklist,
+  sittings: [Sitting],
+  choice: Choice,
+  subjects: [Text],
+) -> Text {
+  proved require not will_do(checklist.requirement.places, sittings, choice)
+
+  // The tests are those that failed on the sittings that are named, and on those sittings' grades.
+  claim checklist.judge(chosen_results(sittings, choice)) is :rejected(failed)
+    and result
+      == using(sittings, choice)
+        + failures(6, checklist, failed, chosen_results(sittings, choice), subjects)
+
+  results = chosen_results(sittings, choice)
+  :rejected(failed) = checklist.judge(results) else panic("this choice doesn't fill the places")
+  using(sittings, choice) + failures(6, checklist, failed, results, subjects)
+}
+
+fn using(sittings: [Sitting], choice: Choice) -> Text {
+  listing(4, "Using", choice.map(at => sittings[at].name))
 }
 
 // Says which results were used for each line of the course's requirement.
@@ -91,12 +170,30 @@ fn filled_places(course: Course, used: [Result], subjects: [Text]) -> Text {
   text
 }
 
-fn failure(number: Int, test: Test, held: [Grade?], subjects: [Text]) -> Text {
+fn failures(
+  indent: Size,
+  checklist: Checklist,
+  failed: [Size],
+  results: [Result],
+  subjects: [Text],
+) -> Text {
+  proved require checklist.judge(results) is :rejected(judged) and judged == failed
+
+  // It gives just the failed tests, by their numbers, on the grades as judged.
+  spec best = best_grades(results, checklist.requirement.subject_count)
+  claim result
+    == failed.map(at => failure(indent, at + 1, checklist.tests[at], best, subjects)).join("")
+
+  held = best_grades(results, checklist.requirement.subject_count)
+  failed.map(at => failure(indent, at + 1, checklist.tests[at], held, subjects)).join("")
+}
+
+fn failure(indent: Size, number: Int, test: Test, held: [Grade?], subjects: [Text]) -> Text {
   // The test really failed, and the number that's printed is the one that it was judged by.
   proved require tally(test.minimums, held) < test.need
   spec count = tally(test.minimums, held)
   claim result.starts_with(
-    "    Fails test {number}: needs at least {test.need} from this list, and has {count}\n"
+    "{" ".repeat(indent)}Fails test {number}: needs at least {test.need} from this list, and has {count}\n"
   )
 
   counted = test.counted(held)
@@ -107,10 +204,10 @@ fn failure(number: Int, test: Test, held: [Grade?], subjects: [Text]) -> Text {
     }
   }
 
-  "    Fails test {number}: needs at least {test.need} from this list, and has {counted.size}\n"
-    + test_list(test, subjects)
-    + listing(6, "Counted", with_grades(counted, held, subjects))
-    + listing(6, "Grade too low", with_grades(too_low, held, subjects))
+  "{" ".repeat(indent)}Fails test {number}: needs at least {test.need} from this list, and has {counted.size}\n"
+    + test_list(indent + 2, test, subjects)
+    + listing(indent + 2, "Counted", with_grades(counted, held, subjects))
+    + listing(indent + 2, "Grade too low", with_grades(too_low, held, subjects))
 }
 
 fn with_grades(taken: [Subject], held: [Grade?], subjects: [Text]) -> List<Text> {
@@ -125,7 +222,7 @@ fn graded(result: Result, subjects: [Text]) -> Text {
 }
 
 // Lists a test's subjects by grade, the strictest first.
-fn test_list(test: Test, subjects: [Text]) -> Text {
+fn test_list(indent: Size, test: Test, subjects: [Text]) -> Text {
   var text = ""
   for grade in Grade.all {
     var names = List<Text>()
@@ -134,7 +231,7 @@ fn test_list(test: Test, subjects: [Text]) -> Text {
     }
 
     label = if grade is :a1 { "A1" } else { "{grade.label} or better" }
-    text.add(listing(6, label, names))
+    text.add(listing(indent, label, names))
   }
 
   text

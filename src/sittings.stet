@@ -40,6 +40,14 @@ pub spec fn is_within_limit(places: [Place], sittings: [Sitting], limit: Int) ->
   }
 }
 
+// The rule for entry. With no limit, all the sittings count together.
+pub spec fn is_admitted(places: [Place], sittings: [Sitting], limit: Limit?) -> Bool {
+  match limit {
+    some(most) => is_within_limit(places, sittings, most)
+    none => can_enter(places, sittings.flat_map(sitting => sitting.results))
+  }
+}
+
 // Returns every result from every sitting, so a subject may be there more than once.
 pub fn all_results(sittings: [Sitting]) -> List<Result> {
   sittings.flat_map(sitting => sitting.results)
