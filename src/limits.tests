@@ -2,6 +2,14 @@
 import server/scenarios { CommandResult, run_command }
 import ./main as program
 
+// Needs all three sittings for a science course.
+const tolu = """
+  applicant: Tolu Adeyemi
+    WAEC 2024: English C5, Mathematics E8, Physics C6
+    NECO 2025: Mathematics C6, Physics B3, Chemistry D7
+    GCE 2026: Chemistry C4
+  """
+
 // The first of `courses` is line 2, after the subjects.
 fn expect_run(command: Str, courses: Str, applicants: Str, expected: CommandResult) {
   subjects = "subjects: English, Mathematics, Physics, Chemistry, Biology\n"
@@ -122,12 +130,6 @@ test "someone who needs too many sittings is shown what each choice fails" with 
       1 at credit: Mathematics
       2 at credit: Physics, Chemistry, Biology
     """
-  applicants = """
-    applicant: Tolu Adeyemi
-      WAEC 2024: English C5, Mathematics E8, Physics C6
-      NECO 2025: Mathematics C6, Physics B3, Chemistry D7
-      GCE 2026: Chemistry C4
-    """
   stdout = """
     Tolu Adeyemi
       Grades: English C5, Mathematics C6 (best of 2 sittings),
@@ -149,7 +151,7 @@ test "someone who needs too many sittings is shown what each choice fails" with 
             C6 or better: English
 
     """
-  expect_run("explain courses applicants", courses, applicants, CommandResult { stdout })
+  expect_run("explain courses applicants", courses, tolu, CommandResult { stdout })
 }
 
 test "the limit is given as the reason only where it is the reason" with scenarios {
@@ -202,4 +204,77 @@ test "the limit is given as the reason only where it is the reason" with scenari
 
     """
   expect_run("explain courses applicants", courses, applicants, CommandResult { stdout })
+}
+
+const four_courses = """
+  sittings: 2
+  course: ND Science
+    1 at credit: English
+    1 at credit: Mathematics
+    2 at credit: Physics, Chemistry, Biology
+  course: Part-time Science
+    sittings: 3
+    1 at credit: English
+    1 at credit: Mathematics
+    2 at credit: Physics, Chemistry, Biology
+  course: Pre-ND
+    sittings: any
+    1 at credit: English
+    1 at credit: Mathematics
+    2 at credit: Physics, Chemistry, Biology
+  course: Scholarship
+    2 at A1: any subject
+  """
+
+test "a shortlist has those with fewer sittings first, if the course has a limit" with scenarios {
+  applicants = """
+    {tolu}
+    applicant: Musa Bello
+      WAEC 2024: English C6, Physics C5
+      NECO 2025: English B2, Physics B3
+      GCE 2026: Mathematics C4, Physics C4, Biology C6
+    applicant: Sani Garba
+      WAEC 2025: English C4, Mathematics C4, Biology C6
+      NECO 2026: Biology A1
+    applicant: Ada Obi
+      WAEC 2025: English A1, Mathematics B2, Physics F9
+      NECO 2026: English C6, Mathematics C5, Physics C4, Chemistry C6
+    applicant: Bisi Ojo
+      WAEC 2025: English C6, Mathematics C6, Chemistry C6
+      NECO 2026: Biology C6
+    """
+  stdout = """
+    ND Science: 3 of 5 passed
+      Ada Obi (1 sitting)
+      Musa Bello (2 sittings)
+      Bisi Ojo (2 sittings)
+
+    Part-time Science: 4 of 5 passed
+      Ada Obi (1 sitting)
+      Musa Bello (2 sittings)
+      Bisi Ojo (2 sittings)
+      Tolu Adeyemi (3 sittings)
+
+    Pre-ND: 4 of 5 passed
+      Tolu Adeyemi
+      Musa Bello
+      Ada Obi
+      Bisi Ojo
+
+    Scholarship: 0 of 5 passed
+
+    """
+  expect_run("shortlist courses applicants", four_courses, applicants, CommandResult { stdout })
+}
+
+test "--course shortlists only that course" with scenarios {
+  command = "shortlist courses applicants --course 'part-time science'"
+  stdout = "Part-time Science: 1 of 1 passed\n  Tolu Adeyemi (3 sittings)\n"
+  expect_run(command, four_courses, tolu, CommandResult { stdout })
+}
+
+test "a second limit stops a shortlist" with scenarios {
+  courses = "sittings: 2\ncourse: ND Arts\n  sittings: 1\n  1 at credit: English\n  sittings: 1\n"
+  stderr = "entry: courses:6: line 4 already gives the limit on sittings\n"
+  expect_run("shortlist courses applicants", courses, tolu, CommandResult { exit_code: 2, stderr })
 }

@@ -1,5 +1,6 @@
 // entry checklist COURSES [--course NAME]
 // entry explain COURSES APPLICANTS [--course NAME]
+// entry shortlist COURSES APPLICANTS [--course NAME]
 //
 // Exits with 2 if the command line or a file is wrong, in which case nothing is printed, and with 3
 // if the output couldn't be written.
@@ -16,8 +17,9 @@ import ./statements { Mistake }
 data Options { command: Command }
 
 type Command =
-  | checklist(courses: cli.File, Selection)                      // print each course's checklist
-  | explain(courses: cli.File, applicants: cli.File, Selection)  // say who passes, and why
+  | checklist(courses: cli.File, Selection)                        // print each course's checklist
+  | explain(courses: cli.File, applicants: cli.File, Selection)    // say who passes, and why
+  | shortlist(courses: cli.File, applicants: cli.File, Selection)  // list those who pass
 
 data Selection {
   course: Text?,  // only the course with this name
@@ -71,11 +73,25 @@ fn print_explanations(courses_file: cli.File, applicants_file: cli.File, selecti
   )
 }
 
+fn print_shortlists(courses_file: cli.File, applicants_file: cli.File, selection: Selection) {
+  catalog = read_file(courses_file, text => courses.read(text))
+  chosen = selection.of(catalog)
+  everyone = read_file(applicants_file, text => applicants.read(text, catalog))
+  io.with_stdout(
+    add => for at, course in chosen {
+      if at > 0 { add("\n") }
+      add(report.shortlist_page(course, everyone))
+    }
+  )
+}
+
 fn run(command: Command) {
   match command {
     :checklist(courses_file, selection) => print_checklists(courses_file, selection)
     :explain(courses_file, applicants_file, selection) =>
       print_explanations(courses_file, applicants_file, selection)
+    :shortlist(courses_file, applicants_file, selection) =>
+      print_shortlists(courses_file, applicants_file, selection)
   }
 }
 

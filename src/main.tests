@@ -149,6 +149,15 @@ test "a mistake in the last applicant stops the run before any verdict" with sce
   })
 }
 
+test "shortlist refuses what explain does, in the same words" with scenarios {
+  operands =
+    each("courses late_typo", "typo late_typo", "courses absent", "courses late_typo --course Law")
+  with_tool(() => {
+    refused = run_command("explain {operands}")
+    expect refused.exit_code == 2 and run_command("shortlist {operands}") == refused
+  })
+}
+
 test "a name that isn't in UTF-8 is refused with its line" with scenarios {
   with_tool(() => {
     windows_1252 = concat(["applicant: Ada\r\nWAEC: Art A1\r\napplicant: Ad", [0xe9], "\r\n"])

@@ -1,9 +1,10 @@
-// Words the checklists and the verdicts for a clerk.
+// Words the checklists, the verdicts and the shortlists for a clerk.
 import ./applicants { Applicant }
 import ./checklist { Checklist }
 import ./counting { Test, tally }
 import ./courses { Course }
 import ./grades { Grade, Result, Subject, best_grades, meets }
+import ./shortlist
 import ./sittings {
   Choice, Limit, Sitting, all_results, choices, chosen_results, fewest, is_admitted, is_choice,
   is_within_limit, will_do,
@@ -23,6 +24,18 @@ pub fn checklist_page(course: Course, checklist: Checklist, subjects: [Text]) ->
   for at, test in checklist.tests {
     page.add("\n[ ] Test {at + 1}: at least {test.need} from this list\n")
     page.add(test_list(6, test, subjects))
+  }
+
+  page
+}
+
+pub fn shortlist_page(course: Course, applicants: [Applicant]) -> Text {
+  passes = shortlist.passes(course, applicants)
+  var page = "{course.name}: {passes.size} of {applicants.size} passed\n"
+  for pass in passes {
+    page.add("  {applicants[pass.applicant].name}")
+    if pass.sitting_count is some(count) { page.add(" ({count.with_noun("sitting", "sittings")})") }
+    page.add("\n")
   }
 
   page
