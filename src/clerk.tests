@@ -1,12 +1,13 @@
-// Plays a clerk who has only the printed checklists, and who checks every line that `explain`
-// prints against them. The proofs stop short of the printed pages, so this covers their wording.
+// Plays a clerk who has only the printed checklists, and who checks every line that `explain` and
+// `shortlist` print against them. The proofs stop short of the printed pages, so this covers their
+// wording.
 import server/scenarios { run_command }
 import ./checklist
 import ./counting { Test }
 import ./drawn { DrawnApplicant, DrawnCourse }
 import ./grades { Grade, best_grades }
 import ./main as program
-import ./model { model_admits }
+import ./model { model_admits, model_choice, model_choices, model_grades }
 import ./requirement { Requirement }
 
 // The lines that are still to be read.
@@ -16,7 +17,7 @@ type Page { lines: Deque<Text> }
 fn Page.new(printed: Str) -> Page {
   var lines = List<Text>()
   for line in printed.lines() {
-    if line.starts_with(" ") and not line.has(':') and edit lines.last() is some(wrapped) {
+    if edit lines.last() is some(wrapped) and wrapped.ends_with(",") and is_rest_of_list(line) {
       wrapped.add(" {line.trim()}")
     } else if not line.is_empty() {
       lines.push(line.trim())
@@ -27,6 +28,8 @@ fn Page.new(printed: Str) -> Page {
   for line in take lines { page.lines.push_back(line) }
   page
 }
+
+fn is_rest_of_list(line: Str) -> Bool { line.starts_with(" ") and not line.has(':') }
 
 fn Page.expect_line(edit self, line: Str) { expect @lines.pop_front() == line }
 
@@ -57,10 +60,15 @@ fn Page.minimums(edit self, subjects: [Text]) -> List<Grade?> {
   minimums
 }
 
-fn Page.checklist(edit self, course: Str, subjects: [Text]) -> List<Test> {
-  @expect_line(course)
+fn Page.checklist(edit self, course: DrawnCourse, subjects: [Text]) -> List<Test> {
+  @expect_line(course.name)
   @expect_line("A subject may count in several tests, but only once in each, at its best grade.")
   @expect_line("Do the tests in any order. The applicant passes only if every box is ticked.")
+  if course.limit is some(limit) {
+    @expect_line("Sittings allowed: {limit}. Use the same choice of sittings for every test.")
+    @expect_line("Reject the applicant only if every choice fails.")
+  }
+
   var boxes = List<Test>()
   while @line_after("[ ] Test {boxes.size + 1}: at least ") is some(rest) {
     need = rest.trim_suffix(" from this list").to_int() else panic("a count is a number")
@@ -91,6 +99,17 @@ fn Slips.counted(self, minimums: [Grade?]) -> List<Text> {
   @graded(s => is_good_enough(@best[s], minimums[s]))
 }
 
+fn Slips.ticks(self, boxes: [Test]) -> Bool {
+  boxes.all(box => @counted(box.minimums).size >= box.need)
+}
+
+// Reads the line that names these sittings, and returns the grades in them alone.
+fn Page.using(edit self, applicant: DrawnApplicant, choice: [Size], subjects: [Text]) -> Slips {
+  chosen = choice.map(at => applicant.sittings[at])
+  expect @list("Using") == chosen.map(sitting => sitting.name)
+  Slips { subjects, best: model_grades(chosen, subjects.size) }
+}
+
 fn Page.heading(edit self, applicant: DrawnApplicant, subjects: [Text]) -> Slips {
   var best = List<Grade?>(), items = List<Text>()
   for subject, name in subjects {
@@ -107,8 +126,7 @@ fn Page.heading(edit self, applicant: DrawnApplicant, subjects: [Text]) -> Slips
 }
 
 // Each of the course's lines is filled by as many results as it asks for, and none is used twice.
-fn Page.expect_pass(edit self, course: DrawnCourse, slips: Slips) {
-  @expect_line("{course.name}: passes")
+fn Page.expect_filled(edit self, course: DrawnCourse, slips: Slips) {
   var used = Set<Text>()
   for line in course.lines {
     expect @list(line.head) == line.items
@@ -123,8 +141,7 @@ fn Page.expect_pass(edit self, course: DrawnCourse, slips: Slips) {
 }
 
 // Each box that the clerk couldn't tick is named, with its list and what the clerk counted.
-fn Page.expect_rejection(edit self, course: DrawnCourse, boxes: [Test], slips: Slips) {
-  @expect_line("{course.name}: rejected")
+fn Page.expect_failures(edit self, boxes: [Test], slips: Slips) {
   for at, box in boxes {
     counted = slips.counted(box.minimums)
     if counted.size >= box.need { continue }
@@ -139,11 +156,59 @@ fn Page.expect_rejection(edit self, course: DrawnCourse, boxes: [Test], slips: S
   }
 }
 
+// Returns the applicant's entry on the shortlist, if they pass.
+fn Page.verdict(
+  edit self,
+  course: DrawnCourse,
+  boxes: [Test],
+  applicant: DrawnApplicant,
+  slips: Slips,
+) -> Text? {
+  expect slips.ticks(boxes) == model_admits(course.places(), slips.best)
+  if not slips.ticks(boxes) {
+    @expect_line("{course.name}: rejected")
+    @expect_failures(boxes, slips)
+    return none
+  }
+
+  limit = course.limit else {
+    @expect_line("{course.name}: passes")
+    @expect_filled(course, slips)
+    return applicant.name
+  }
+
+  if model_choice(course.places(), applicant.sittings, limit) is some(choice) {
+    @expect_line("{course.name}: passes")
+    chosen = @using(applicant, choice, slips.subjects)
+    expect chosen.ticks(boxes)
+    @expect_filled(course, chosen)
+    return "{applicant.name} ({choice.size} {if choice.size == 1 { "sitting" } else { "sittings" }})"
+  }
+
+  @expect_line("{course.name}: rejected")
+  @expect_line("Needs more sittings than the {limit} allowed")
+  expect applicant.sittings.size > limit
+  for choice in model_choices(applicant.sittings.size).filter(each => each.size == limit) {
+    chosen = @using(applicant, choice, slips.subjects)
+    expect not chosen.ticks(boxes)
+    @expect_failures(boxes, chosen)
+  }
+
+  none
+}
+
+fn shortlist_of(course: DrawnCourse, entries: [Text], applicant_count: Size) -> Text {
+  // No drawn name has a bracket in it, so this is the count of sittings, or else nothing.
+  ordered = entries.sorted_by(entry => entry.cut('(').1 else "")
+  "{course.name}: {entries.size} of {applicant_count} passed\n"
+    + ordered.map(entry => "  {entry}\n").join("")
+}
+
 fn expect_pages(intake: drawn.Intake, selection: Str, courses: [DrawnCourse]) {
   var checklists = Page(run_command("checklist courses {selection}").stdout)
   var all_boxes = List<List<Test>>()
   for course in courses {
-    boxes = checklists.checklist(course.name, intake.subjects)
+    boxes = checklists.checklist(course, intake.subjects)
     requirement = Requirement { subject_count: intake.subjects.size, places: course.places() }
     expect boxes == checklist.compile(requirement).tests
     expect boxes.map(box => box.need).is_sorted()
@@ -151,23 +216,23 @@ fn expect_pages(intake: drawn.Intake, selection: Str, courses: [DrawnCourse]) {
   }
 
   var explained = Page(run_command("explain courses applicants {selection}").stdout)
+  var passed = List.filled(courses.size, List<Text>())
   for applicant in intake.applicants {
     slips = explained.heading(applicant, intake.subjects)
     for c, course in courses {
-      is_ticked = all_boxes[c].all(box => slips.counted(box.minimums).size >= box.need)
-      expect is_ticked == model_admits(course.places(), slips.best)
-      if is_ticked {
-        explained.expect_pass(course, slips)
-      } else {
-        explained.expect_rejection(course, all_boxes[c], slips)
+      if explained.verdict(course, all_boxes[c], applicant, slips) is some(entry) {
+        passed[c].push(entry)
       }
     }
   }
 
   expect checklists.lines.is_empty() and explained.lines.is_empty()
+  shortlists =
+    List.filled_by(courses.size, c => shortlist_of(courses[c], passed[c], intake.applicants.size))
+  expect run_command("shortlist courses applicants {selection}").stdout == shortlists.join("\n")
 }
 
-test "the printed checklist and the explanation both agree with the model" (seed: u64)
+test "the printed checklist, explanation and shortlist all agree with the model" (seed: u64)
     with scenarios {
   intake = drawn.draw(seed)
   files = [("courses", intake.courses_file.bytes), ("applicants", intake.applicants_file.bytes)]
@@ -198,4 +263,20 @@ test "the drawn files have plenty of passes, rejections and impossible courses" 
   }
 
   expect passes >= 20 and rejections >= 20 and impossible >= 3
+}
+
+test "the drawn files have plenty of applicants whose verdict turns on a choice of sittings" {
+  var on_several = 0, over_limit = 0
+  for seed in 0..100 {
+    intake = drawn.draw(u64(seed))
+    for course in intake.courses {
+      limit = course.limit else continue
+      for applicant in intake.applicants {
+        needed = model_choice(course.places(), applicant.sittings, 4) else continue
+        if needed.size > limit { over_limit += 1 } else if needed.size > 1 { on_several += 1 }
+      }
+    }
+  }
+
+  expect on_several >= 20 and over_limit >= 20
 }

@@ -14,7 +14,7 @@ pub data Intake {
   applicants_file: Text,
 }
 
-pub data DrawnCourse { name: Text, lines: List<Line> }
+pub data DrawnCourse { name: Text, lines: List<Line>, limit: Int? }
 
 // `head` and `items` are the line's own words, and `place` is what it asks for `count` times.
 pub data Line { head: Text, items: List<Text>, count: Size, place: Place }
@@ -38,6 +38,7 @@ const subject_names: List<Text> = [
 
 const list_names: List<Text> = ["Sciences", "Group 2", "Mathematics and Arts"]
 const course_names: List<Text> = ["ND Science", "ND Science, Part Time", "HND Art,"]
+const sitting_names: List<Text> = ["WAEC 2025", "NECO 2025", "WAEC 2026", "GCE"]
 const applicant_names: List<Text> = ["Musa Bello", "Bello,", "Ọláolúwa, Adé", "Musa"]
 
 pub fn DrawnCourse.places(self) -> List<Place> {
@@ -66,9 +67,10 @@ pub fn draw(seed: u64) -> Intake {
     terms.push(Term { name, subjects: members.flat_map(term => term.subjects) })
   }
 
+  general = if writer.rng.chance(0.5) { writer.limit() } else { none }
   var courses = List<DrawnCourse>()
   for name in writer.some_of(course_names, 3) {
-    courses.push(writer.course(name, terms, subjects.size))
+    courses.push(writer.course(name, terms, subjects.size, general))
   }
 
   courses_file = replace(edit writer.text, "")
@@ -83,10 +85,22 @@ pub fn draw(seed: u64) -> Intake {
 type Writer { rng: Rng, text: Text = "" }
 
 // Has at most six places, so that the model can try every way to fill them.
-fn Writer.course(edit self, name: Str, terms: [Term], subject_count: Size) -> DrawnCourse {
+fn Writer.course(
+  edit self,
+  name: Str,
+  terms: [Term],
+  subject_count: Size,
+  general: Int?,
+) -> DrawnCourse {
   @statement("course", [name])
   var lines = List<Line>(), room = min(1 + @rng.below(6), subject_count)
+  var limit = general, is_limit_due = @rng.chance(0.5)
   while room > 0 {
+    if is_limit_due and @rng.chance(0.5) {
+      limit = @limit()
+      is_limit_due = false
+    }
+
     named = @some_of(terms, 4)
     subjects = Set.of(named.flat_map(term => term.subjects))
     most = if @rng.chance(0.05) { room } else { min(room, subjects.size) }  // rarely too many
@@ -101,7 +115,14 @@ fn Writer.course(edit self, name: Str, terms: [Term], subject_count: Size) -> Dr
     room -= count
   }
 
-  DrawnCourse { name, lines }
+  if is_limit_due { limit = @limit() }
+  DrawnCourse { name, lines, limit }
+}
+
+fn Writer.limit(edit self) -> Int? {
+  word = @one_of(["1", "1", "2", "2", "3", "any"])
+  @statement(@any_case("sittings"), [@any_case(word)])
+  word.to_int()
 }
 
 fn Writer.minimum(edit self) -> (Text, Grade) {
@@ -116,9 +137,17 @@ fn Writer.minimum(edit self) -> (Text, Grade) {
 fn Writer.applicant(edit self, name: Str, subjects: [Text]) -> DrawnApplicant {
   @statement(@any_case("applicant"), [name])
   var sittings = List<Sitting>()
-  for sitting in @some_of<Text>(["WAEC 2025", "NECO 2025", "WAEC 2026"], 3) {
-    taken = @some_of(List.filled_by(subjects.size, s => s), subjects.size)
-    slip = taken.map(subject => Result { subject, grade: @grade() })
+
+  // Good grades in a few subjects at a time make it matter which sittings are chosen.
+  is_piecemeal = @rng.chance(0.5)
+  for sitting in if is_piecemeal { sitting_names } else { @some_of(sitting_names, 4) } {
+    taken =
+      @some_of(List.filled_by(subjects.size, s => s), if is_piecemeal { 2 } else { subjects.size })
+    slip = taken.map(subject => Result {
+      subject,
+      grade: Grade.all[@rng.below(if is_piecemeal { 2 } else { 9 })],
+    })
+
     @statement(sitting, slip.map(each => @any_case("{subjects[each.subject]} {each.grade.label}")))
     sittings.push(Sitting { name: sitting, results: slip })
   }

@@ -9,6 +9,7 @@ fn expect_courses(catalog: courses.Catalog, intake: Intake) {
   expect catalog.subjects == intake.subjects
   expect catalog.courses.map(course => (course.name, course.requirement.places))
     == intake.courses.map(course => (course.name, course.places()))
+  for c, course in intake.courses { expect catalog.courses[c].limit == course.limit }
 }
 
 test "drawn files are read as they were meant" (seed: u64) {
