@@ -52,6 +52,32 @@ awk 'BEGIN {
 expect_count verdicts 'Science: passes' 25000
 expect_count verdicts 'Fails test 2: needs at least 2 from this list, and has 1' 75000
 
+# With three sittings each, a quarter need one, a quarter two, a quarter all three, and the rest fail.
+cat > limited <<'END'
+subjects: English, Physics, Chemistry, Biology
+sittings: 2
+course: Science
+  1 at credit: English
+  2 at credit: Physics, Chemistry, Biology
+END
+awk 'BEGIN {
+  for (n = 0; n < 100000; n++) {
+    print "applicant: Number " n
+    print "WAEC: English C4, Chemistry F9"
+    print "NECO: English E8, Biology " (n % 4 == 3 ? "D7" : "C6")
+    print "GCE: Physics B3, Biology " (n % 4 < 2 ? "C5" : "F9") (n % 4 == 1 ? ", English C6" : "")
+  }
+}' > resits
+"$PROGRAM" explain limited resits > verdicts
+expect_count verdicts 'Science: passes' 50000
+expect_count verdicts 'Needs more sittings than the 2 allowed' 25000
+"$PROGRAM" shortlist limited resits > names
+awk 'BEGIN {
+  print "Science: 50000 of 100000 passed"
+  for (n = 1; n < 100000; n += 4) print "  Number " n " (1 sitting)"
+  for (n = 0; n < 100000; n += 4) print "  Number " n " (2 sittings)"
+}' | cmp - names
+
 # Output that's lost isn't reported as a success.
 if [ -w /dev/full ]; then
   code=0
