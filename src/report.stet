@@ -1,6 +1,6 @@
 // Words the checklists, the verdicts and the shortlists for a clerk.
 import ./applicants { Applicant }
-import ./checklist { Checklist }
+import ./checklist { Checklist, admits }
 import ./counting { Test, tally }
 import ./courses { Course }
 import ./grades { Grade, Result, Subject, best_grades, meets }
@@ -88,18 +88,17 @@ pub fn explanation(
   }
 
   results = all_results(sittings)
+  if course.limit is some(limit) and admits(course.requirement, results) {
+    return match fewest(course.requirement, sittings, limit) {
+      some(choice) => pass_on_choice(course, checklist, sittings, choice, subjects)
+      none => rejection_for_limit(course, checklist, sittings, limit, subjects)
+    }
+  }
+
   match checklist.judge(results) {
+    :passed(used) => "  {course.name}: passes\n{filled_places(course, used, subjects)}"
     :rejected(failed) =>
       "  {course.name}: rejected\n{failures(4, checklist, failed, results, subjects)}"
-    :passed(used) => {
-      limit =
-        course.limit else return "  {course.name}: passes\n{filled_places(course, used, subjects)}"
-
-      match fewest(course.requirement, sittings, limit) {
-        some(choice) => pass_on_choice(course, checklist, sittings, choice, subjects)
-        none => rejection_for_limit(course, checklist, sittings, limit, subjects)
-      }
-    }
   }
 }
 

@@ -99,6 +99,9 @@ pub fn fewest(requirement: Requirement, sittings: [Sitting], limit: Limit) -> Ch
     }
   }
 
+  // There's no need to try each choice for someone who fails with every sitting.
+  if not checklist.admits(requirement, all_results(sittings)) { return none }
+
   for size in 1..limit + 1 {
     for choice in choices(sittings.size, size) {
       if checklist.admits(requirement, chosen_results(sittings, choice)) { return choice }
