@@ -105,7 +105,26 @@ pub fn admits(requirement: Requirement, results: [Result]) -> Bool {
   claim terminates
 
   held = best_grades(results, requirement.subject_count)
-  matching.fill(requirement.places, held) is :filled(_)
+  match matching.fill(requirement.places, held) {
+    :filled(chosen) => {
+      spec used = chosen.map(subject => Result { subject, grade: held[subject] else :f9 })
+      prove earns_entry(requirement.places, results, used)
+      true
+    }
+    :short(group) => {
+      prove not can_fill(requirement.places, held) by {
+        if can_fill(requirement.places, held) {
+          hall.nothing_is_short(requirement.places, held, group)
+        }
+      }
+
+      prove every used: List<Result> { not earns_entry(requirement.places, results, used) } by {
+        best_grades_do_as_well(requirement.places, results, held, used)
+      }
+
+      false
+    }
+  }
 }
 
 pub spec fn can_enter(places: [Place], results: [Result]) -> Bool {

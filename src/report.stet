@@ -1,13 +1,13 @@
 // Words the checklists, the verdicts and the shortlists for a clerk.
 import ./applicants { Applicant }
 import ./checklist { Checklist, admits }
-import ./counting { Test, tally }
+import ./counting { Test, passes, tally }
 import ./courses { Course }
 import ./grades { Grade, Result, Subject, best_grades, meets }
 import ./shortlist
 import ./sittings {
   Choice, Limit, Sitting, all_results, choices, chosen_results, fewest, is_admitted, is_choice,
-  is_within_limit, will_do,
+  is_within_limit, limit_spares_few_sittings, will_do,
 }
 
 const page_width = 80
@@ -30,9 +30,9 @@ pub fn checklist_page(course: Course, checklist: Checklist, subjects: [Text]) ->
 }
 
 pub fn shortlist_page(course: Course, applicants: [Applicant]) -> Text {
-  passes = shortlist.passes(course, applicants)
-  var page = "{course.name}: {passes.size} of {applicants.size} passed\n"
-  for pass in passes {
+  passed = shortlist.passes(course, applicants)
+  var page = "{course.name}: {passed.size} of {applicants.size} passed\n"
+  for pass in passed {
     page.add("  {applicants[pass.applicant].name}")
     if pass.sitting_count is some(count) { page.add(" ({count.with_noun("sitting", "sittings")})") }
     page.add("\n")
@@ -89,6 +89,7 @@ pub fn explanation(
 
   results = all_results(sittings)
   if course.limit is some(limit) and admits(course.requirement, results) {
+    proof limit_spares_few_sittings(course.requirement.places, sittings, limit)
     return match fewest(course.requirement, sittings, limit) {
       some(choice) => pass_on_choice(course, checklist, sittings, choice, subjects)
       none => rejection_for_limit(course, checklist, sittings, limit, subjects)
@@ -133,6 +134,9 @@ fn rejection_for_limit(
   subjects: [Text],
 ) -> Text {
   proved require not is_within_limit(checklist.requirement.places, sittings, limit)
+
+  // There is a choice to show, so the rejection names a test. A file has nobody with no sittings.
+  proved require sittings.size > limit or sittings.is_empty()
 
   // Every choice of as many sittings as the limit is given, in order.
   claim result
@@ -189,10 +193,13 @@ fn failures(
   results: [Result],
   subjects: [Text],
 ) -> Text {
-  proved require checklist.judge(results) is :rejected(judged) and judged == failed
+  proved require results.all(each => each.subject < checklist.requirement.subject_count)
+  spec best = best_grades(results, checklist.requirement.subject_count)
+  proved require every at in failed {
+    at < checklist.tests.size and not passes(checklist.tests[at], best)
+  }
 
   // It gives just the failed tests, by their numbers, on the grades as judged.
-  spec best = best_grades(results, checklist.requirement.subject_count)
   claim result
     == failed.map(at => failure(indent, at + 1, checklist.tests[at], best, subjects)).join("")
 

@@ -25,6 +25,12 @@ pub spec fn is_earlier(a: [Size], b: [Size]) -> Bool {
   }
 }
 
+pub spec fn are_in_order(choices: [Choice]) -> Bool {
+  every j in 0..choices.size {
+    every i in 0..j { is_earlier(choices[i], choices[j]) }
+  }
+}
+
 // The results in these sittings can fill the places.
 pub spec fn will_do(places: [Place], sittings: [Sitting], choice: [Size]) -> Bool {
   can_enter(places, choice.flat_map(at => if at < sittings.size {
@@ -64,22 +70,83 @@ pub fn choices(count: Size, size: Limit) -> List<Choice> {
     if is_choice(choice, count) and choice.size == size { result.has(choice) }
   }
 
-  claim every j in 0..result.size {
-    every i in 0..j { is_earlier(result[i], result[j]) }
-  }
+  claim are_in_order(result)
+  claim never panics except ["deep recursion"]
+  claim terminates
 
   if size == 1 { return List.filled_by(count, at => [at]) }
 
+  starts = choices(count, size - 1)
   var longer = List<Choice>()
-  for start in choices(count, size - 1) {
-    for at in start[start.size - 1] + 1..count { longer.push(start + [at]) }
+  for s, start in starts {
+    invariant every choice in longer { is_choice(choice, count) and choice.size == size }
+    invariant are_in_order(longer)
+    invariant every choice in longer {
+      every later in s..starts.size { is_earlier(choice, starts[later]) }
+    }
+
+    invariant every choice: Choice {
+      if is_choice(choice, count)
+          and choice.size == size
+          and (any k in 0..s { starts[k] == choice[..size - 1] }) {
+        longer.has(choice)
+      }
+    }
+
+    longer.append(extensions(start, count))
+  }
+
+  prove every choice: Choice {
+    if is_choice(choice, count) and choice.size == size { longer.has(choice) }
+  } by {
+    if is_choice(choice, count) and choice.size == size { prove starts.has(choice[..size - 1]) }
   }
 
   longer
 }
 
+// Returns each choice that adds one later sitting to `start`.
+fn extensions(start: Choice, count: Size) -> List<Choice> {
+  proved require is_choice(start, count)
+  claim every choice in result {
+    is_choice(choice, count) and choice.size == start.size + 1 and choice[..start.size] == start
+  }
+
+  claim every choice: Choice {
+    if is_choice(choice, count)
+        and choice.size == start.size + 1
+        and choice[..start.size] == start {
+      result.has(choice)
+    }
+  }
+
+  claim are_in_order(result)
+
+  next = start[start.size - 1] + 1
+  extended: List<Choice> = List.filled_by(count - next, skipped => start + [next + skipped])
+  prove every choice: Choice {
+    if is_choice(choice, count)
+        and choice.size == start.size + 1
+        and choice[..start.size] == start {
+      extended[choice[start.size] - next] == choice
+    }
+  }
+
+  prove every j in 0..extended.size {
+    every i in 0..j { extended[i][start.size] < extended[j][start.size] }
+  }
+
+  extended
+}
+
 // Returns the fewest sittings that fill the places, or none if that takes more than the limit.
 pub fn fewest(requirement: Requirement, sittings: [Sitting], limit: Limit) -> Choice? {
+  require sittings.all(
+    sitting => sitting.results.all(each => each.subject < requirement.subject_count)
+  )
+  claim never panics except ["deep recursion"]
+  claim terminates
+
   // Nobody is passed on more sittings than the limit.
   claim if result is some(choice) {
     is_choice(choice, sittings.size)
@@ -109,4 +176,23 @@ pub fn fewest(requirement: Requirement, sittings: [Sitting], limit: Limit) -> Ch
   }
 
   none
+}
+
+// A limit costs nothing to an applicant who has no more sittings than it allows.
+pub proof fn limit_spares_few_sittings(places: [Place], sittings: [Sitting], limit: Limit) {
+  claim if 1 <= sittings.size <= limit {
+    is_admitted(places, sittings, limit) == is_admitted(places, sittings, none)
+  }
+
+  if sittings.size == 1 {
+    prove will_do(places, sittings, [0]) == is_admitted(places, sittings, none)
+  }
+
+  if sittings.size == 2 {
+    prove will_do(places, sittings, [0, 1]) == is_admitted(places, sittings, none)
+  }
+
+  if sittings.size == 3 {
+    prove will_do(places, sittings, [0, 1, 2]) == is_admitted(places, sittings, none)
+  }
 }
