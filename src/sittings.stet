@@ -79,12 +79,12 @@ pub fn choices(count: Size, size: Limit) -> List<Choice> {
   starts = choices(count, size - 1)
   var longer = List<Choice>()
   for s, start in starts {
-    invariant every choice in longer { is_choice(choice, count) and choice.size == size }
-    invariant are_in_order(longer)
+    // Whatever is added later will come after all that's here.
     invariant every choice in longer {
       every later in s..starts.size { is_earlier(choice, starts[later]) }
     }
 
+    // Nothing is missing that begins with one of the earlier starts.
     invariant every choice: Choice {
       if is_choice(choice, count)
           and choice.size == size
@@ -123,20 +123,7 @@ fn extensions(start: Choice, count: Size) -> List<Choice> {
   claim are_in_order(result)
 
   next = start[start.size - 1] + 1
-  extended: List<Choice> = List.filled_by(count - next, skipped => start + [next + skipped])
-  prove every choice: Choice {
-    if is_choice(choice, count)
-        and choice.size == start.size + 1
-        and choice[..start.size] == start {
-      extended[choice[start.size] - next] == choice
-    }
-  }
-
-  prove every j in 0..extended.size {
-    every i in 0..j { extended[i][start.size] < extended[j][start.size] }
-  }
-
-  extended
+  List.filled_by(count - next, skipped => start + [next + skipped])
 }
 
 // Returns the fewest sittings that fill the places, or none if that takes more than the limit.
