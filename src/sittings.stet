@@ -60,6 +60,11 @@ pub fn all_results(sittings: [Sitting]) -> List<Result> {
 }
 
 pub fn chosen_results(sittings: [Sitting], choice: [Size]) -> List<Result> {
+  // The claims about wording rely on this having those sittings' results, and no others.
+  claim every each: Result {
+    result.has(each) == any at in choice { at < sittings.size and sittings[at].results.has(each) }
+  }
+
   choice.flat_map(at => sittings[at].results)
 }
 
