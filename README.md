@@ -14,9 +14,11 @@ the others imply, which usually leaves a handful.
     out/entry checklist samples/courses.txt
     out/entry explain samples/courses.txt samples/applicants.txt
     out/entry explain samples/courses.txt samples/applicants.txt --course "ND Surveying"
+    out/entry shortlist samples/courses.txt samples/applicants.txt
 
 `checklist` prints each course's tests. `explain` shows which subject fills each place for an
-applicant who passes, and which tests failed for one who doesn't. Both take `--course`.
+applicant who passes, and which tests failed for one who doesn't. `shortlist` names those who pass
+each course. All three take `--course`.
 
 The exit code is 0 whoever is rejected, 2 for a mistake in the command line or a file, and 3 if the
 output couldn't be written. A closed pipe, as with `| head`, ends it quietly with 141.
@@ -73,6 +75,35 @@ sittings go to the applicant above, who may pass on them. Sittings carry no cand
 that's only noticed if two have the same name. In the same way, a lost `course:` line gives its
 lines to the course above.
 
+## Limiting the sittings
+
+For "at not more than two sittings", write `sittings: 2` in the courses file. The limit can be 1, 2,
+3 or `any`. Before the first course, it applies to every course. Anywhere among a course's lines, it
+applies to that course, and replaces the general one. With neither, there's no limit.
+
+An applicant passes a limited course if some choice of at most that many sittings fills its places.
+Within a choice, a subject counts once, at its best grade in those sittings. Each course chooses for
+itself, and its checklist tells the clerk how many sittings are allowed.
+
+For a pass, `explain` names the fewest sittings that will do, and the earliest such choice. Someone
+who fails even with all their sittings is shown the tests that those fail. Someone who fails only
+because of the limit is shown every choice of that many sittings, with the tests that it fails:
+
+    ND Science: rejected
+      Needs more sittings than the 2 allowed
+      Using: WAEC 2024, NECO 2025
+        Fails test 3: needs at least 1 from this list, and has 0
+          C6 or better: Physics
+      Using: WAEC 2024, GCE 2026
+        ...
+
+`shortlist` puts those who need fewer sittings first, and otherwise keeps the file's order. A course
+with no limit lists bare names, in the file's order.
+
+    ND Science: 2 of 5 passed
+      Ada Obi (1 sitting)
+      Musa Bello (2 sittings)
+
 ## What's proved
 
 **Reading the files.** Whenever a file is accepted:
@@ -84,8 +115,11 @@ lines to the course above.
   them all.
 - A course's places are the ones that its lines ask for: that many, from those subjects, at that
   grade. Every name on those lines is a subject or a list.
-- An applicant has every result on their own slips, and no others. Each item on a slip is a subject
-  from the courses file and one of the nine grades.
+- A course's limit is the one on its own `sittings:` line, or else the general one, or else none. No
+  course has two such lines, and nor does the top of the file.
+- An applicant has a sitting for each of their own slips, in order, with that slip's name and every
+  result on it, and no others. Each item on a slip is a subject from the courses file and one of the
+  nine grades.
 - Somebody could enter each course.
 
 **Judging.** For every requirement and applicant:
@@ -100,17 +134,32 @@ lines to the course above.
 - Compiling and judging always end with an answer, unless memory or the stack runs out.
 - The nine grades are in order from A1 down to F9. A credit is A1 to C6, and a pass is any but F9.
 
+**Choosing sittings.** For every limit, and however many sittings an applicant has:
+
+- Nobody is passed on more sittings than the limit, and nobody is rejected if an allowed choice
+  fills the places.
+- No smaller choice would do than the one that's used, and no earlier one of the same size.
+- A limit makes no difference to the verdict of someone who has no more sittings than it allows.
+- Choosing always ends with an answer, unless memory or the stack runs out.
+- A shortlist has exactly those whose explanation begins with "passes", once each. They're in order
+  of the number of sittings that their explanation uses, and then as in the file. Printing their
+  names is only tested.
+
 **Wording an explanation.**
 
-- It begins with "passes" if the results that it's given can fill the course's places, and otherwise
-  with "rejected". It always uses that course's own checklist.
-- A rejection has a `Fails test` entry for just the tests that failed. Each begins with the test's
-  number, how many it needs, and the count that the applicant was judged by.
+- It begins with "passes" if a choice of sittings that the course allows can fill its places, and
+  otherwise with "rejected". It always uses that course's own checklist.
+- A pass on a limited course is filled from the chosen sittings' results alone.
+- Only someone who would pass with all their sittings is told that they need more than the limit.
+  They're shown every choice of that many, in order, and there's at least one.
+- A rejection has a `Fails test` entry for just the tests that failed, on each choice that it shows,
+  or else on all the sittings. Each begins with the test's number, how many it needs, and the count
+  that the applicant was judged by.
 
-src/checklist.stet has the main claims, and src/hall.stet has the proof of Hall's theorem. The
-claims about reading are on `read` in src/statements.stet, src/courses.stet and src/applicants.stet.
-They, and those about wording, cover the calls that return: those parts aren't proved never to
-panic.
+src/checklist.stet and src/sittings.stet have the main claims, and src/hall.stet has the proof of
+Hall's theorem. The claims about reading are on `read` in src/statements.stet, src/courses.stet and
+src/applicants.stet. They, and those about wording and shortlists, cover the calls that return:
+those parts aren't proved never to panic.
 
 ## What's only tested
 
@@ -118,16 +167,21 @@ panic.
   that they're read as they were meant.
 - The wording of each refusal, and refusing these: a repeated name, a list that names itself, a line
   with no colon that doesn't follow a comma, a control character, an unusual line break, and a
-  requirement or a result that was typed as part of a name. Tests on the drawn files take the colon
-  out of each line, misspell its last word, or join it to the next line.
+  requirement, a limit or a result that was typed as part of a name. Tests on the drawn files take
+  the colon out of each line, misspell its last word, or join it to the next line.
 - Decoding UTF-8, tidying a line's white space and invisible characters, and deciding that two
   spellings are the same name. The proofs about reading take these as they are.
-- The rest of the printed pages: the checklist, the list under a failed test, and the `Grades`,
-  `Filled by`, `Counted` and `Grade too low` lines. Also opening the files, `--course`, and putting
-  each verdict under the right applicant. One test plays a clerk who has only the printed
-  checklists. It compares each outcome with trying every way to fill the places, and checks every
-  line that `explain` prints. Its files have up to eight subjects, three lists, three courses of up
-  to six places, and four applicants with up to three sittings.
+- The rest of the printed pages: the checklist, the shortlist, the list under a failed test, and the
+  `Grades`, `Using`, `Filled by`, `Counted` and `Grade too low` lines. Also opening the files,
+  `--course`, and putting each verdict under the right applicant. One test plays a clerk who has
+  only the printed checklists. It compares each outcome with trying every choice of sittings and
+  every way to fill the places, and checks every line that `explain` and `shortlist` print. Its
+  files have up to eight subjects, three lists, three courses of up to six places, and four
+  applicants with up to four sittings.
 - Speed. A course of nine places takes under a second with up to 200 subjects, and about three with
-  1,000 subjects and all 511 tests. An intake of 100,000 applicants for one course takes under a
-  second. Finding implied tests is an exhaustive search, so a contrived course could take longer.
+  1,000 subjects and all 511 tests. Finding implied tests is an exhaustive search, so a contrived
+  course could take longer. For 100,000 applicants with three sittings of nine subjects each,
+  `shortlist` or `explain` takes two or three seconds on the three sample courses, limited to two
+  sittings. On a course with all 511 tests, `shortlist` takes no longer, and `explain` about eleven.
+  The choices grow with the cube of one applicant's sittings: 200 at a limit of three can take two
+  seconds, 430 MB of memory and 200 MB of explanation.
