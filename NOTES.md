@@ -3,7 +3,7 @@
 ## Open questions
 - **Should a limit that's typed into the list of subjects be refused?** Anything under `subjects:`
   is a subject, as the owner has settled. So in `subjects: Art, Music, sittings: 2`, the limit is a
-  third subject, and no course is limited by it. The checklists then have no `Sittings allowed` line.
+  third subject, and no course is limited by it. No checklist then says `Sittings allowed`.
 
 ## Rules that must always hold
 1. Nobody is rejected if a choice of sittings that the course allows fills all its places at the

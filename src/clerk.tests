@@ -182,7 +182,8 @@ fn Page.verdict(
     chosen = @using(applicant, choice, slips.subjects)
     expect chosen.ticks(boxes)
     @expect_filled(course, chosen)
-    return "{applicant.name} ({choice.size} {if choice.size == 1 { "sitting" } else { "sittings" }})"
+    noun = if choice.size == 1 { "sitting" } else { "sittings" }
+    return "{applicant.name} ({choice.size} {noun})"
   }
 
   @expect_line("{course.name}: rejected")

@@ -212,7 +212,8 @@ fn failure(indent: Size, number: Int, test: Test, held: [Grade?], subjects: [Tex
   proved require tally(test.minimums, held) < test.need
   spec count = tally(test.minimums, held)
   claim result.starts_with(
-    "{" ".repeat(indent)}Fails test {number}: needs at least {test.need} from this list, and has {count}\n"
+    " ".repeat(indent)
+      + "Fails test {number}: needs at least {test.need} from this list, and has {count}\n"
   )
 
   counted = test.counted(held)
@@ -223,7 +224,8 @@ fn failure(indent: Size, number: Int, test: Test, held: [Grade?], subjects: [Tex
     }
   }
 
-  "{" ".repeat(indent)}Fails test {number}: needs at least {test.need} from this list, and has {counted.size}\n"
+  " ".repeat(indent)
+    + "Fails test {number}: needs at least {test.need} from this list, and has {counted.size}\n"
     + test_list(indent + 2, test, subjects)
     + listing(indent + 2, "Counted", with_grades(counted, held, subjects))
     + listing(indent + 2, "Grade too low", with_grades(too_low, held, subjects))

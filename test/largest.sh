@@ -52,7 +52,7 @@ awk 'BEGIN {
 expect_count verdicts 'Science: passes' 25000
 expect_count verdicts 'Fails test 2: needs at least 2 from this list, and has 1' 75000
 
-# With three sittings each, a quarter need one, a quarter two, a quarter all three, and the rest fail.
+# With three sittings each, a quarter need one, a quarter two, a quarter three, and the rest fail.
 cat > limited <<'END'
 subjects: English, Physics, Chemistry, Biology
 sittings: 2
