@@ -1,9 +1,13 @@
 # Notes
 
 ## Open questions
-- **Should a limit that's typed into the list of subjects be refused?** Anything under `subjects:`
-  is a subject, as the owner has settled. So in `subjects: Art, Music, sittings: 2`, the limit is a
-  third subject, and no course is limited by it. No checklist then says `Sittings allowed`.
+- **What should `--reasons` say of someone who fails only because of the limit on sittings?** The
+  ticket asks for "the first test that the applicant fails", but with all their sittings they fail
+  none. A bare `fails test 3 (needs 2, has 1)` would be untrue of their results, and the limit alone
+  would name no test (rule 4). So their line gives the first failure that `explain` shows, the
+  sittings that it's on, and the limit. Is this wording right for the enquiry desk?
+
+      Tolu Adeyemi: fails test 3 (needs 2, has 1) using WAEC 2024, NECO 2025; needs more sittings than the 2 allowed
 
 ## Rules that must always hold
 1. Nobody is rejected if a choice of sittings that the course allows fills all its places at the
@@ -17,7 +21,9 @@
 7. A misspelled subject or grade is refused, and never silently costs an applicant a place.
 8. A course's places and its limit are the ones that the file gives it, and an applicant's results
    are the ones on their own slips. No line of a file is silently lost.
-9. `shortlist` names exactly those whom `explain` passes, once each.
+9. `shortlist` passes exactly those whom `explain` passes, once each.
+10. With `--reasons`, every applicant appears exactly once under each course shown, as passed or as
+    rejected. The option never changes who passes, or their order.
 
 ## Other rules
 - A file with a mistake is refused whole, with the line where the faulty statement begins, and no
@@ -29,6 +35,10 @@
 - A course is refused if it asks for no subjects, or if nobody could fill its places.
 - The general `sittings:` line can be anywhere before the first course, even above `subjects:`. A
   limit is written as just `1`, `2`, `3` or `any`, so `02` and `two` are refused.
+- A limit that's typed under `subjects:` is refused. That's a subject that begins with `sittings:`,
+  whatever follows, or that has words such as `sittings: 2` or `sittings 2` anywhere in it.
+- For someone who fails even with all their sittings, `--reasons` counts all of them, as `explain`
+  does, though the course may allow fewer.
 - Choices of sittings are ordered by their first sitting, then their second, then their third. So
   the first with the fourth comes before the second with the third.
 - Two subjects, lists, courses or applicants can't share a name, nor can two of one applicant's
