@@ -68,7 +68,8 @@ to be on one line, with nothing after it.
 
 Give each subject just one name. If `Maths` and `Mathematics` are both under `subjects:`, they're
 two subjects: one doesn't meet a requirement for the other, and `any subject` counts both. Anything
-under `subjects:` is a subject, even a remark or a line that was typed onto the end of the list.
+under `subjects:` is a subject, even a remark or a line that was typed onto the end of the list. The
+one exception is a limit, as in `subjects: Art, Music, sittings: 2`, which is refused.
 
 **Take care not to lose a heading.** If an `applicant:` line is deleted or commented out, its
 sittings go to the applicant above, who may pass on them. Sittings carry no candidate number, so

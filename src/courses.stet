@@ -196,6 +196,10 @@ fn Catalog.add_subjects(edit self, statement: Statement) {
   claim if succeeds { are_defined_by(@subjects, @meanings, [statement]) }
 
   for name in statement.items() {
+    if has_limit(name) or starts_like_limit(name) {
+      fail statement.mistake("the subjects have a limit in them, which needs a line of its own")
+    }
+
     define(edit @meanings, statement, name, :subject(@subjects.size))
     @subjects.push(name)
   }
@@ -365,6 +369,11 @@ fn has_limit(name: Str) -> Bool {
   any at in 1..words.size {
     words[at - 1].ends_with("sittings") and words[at] is "1" | "2" | "3" | "any"
   }
+}
+
+// Whether the name would be taken for a limit on a line of its own, even one with a wrong number.
+fn starts_like_limit(name: Str) -> Bool {
+  name.cut(':') is (head, some(_)) and key(head) == "sittings"
 }
 
 // A course that would reject an applicant with an A1 in everything has surely been mistyped.

@@ -149,6 +149,27 @@ test "a limit that's typed on the heading's line isn't lost in the course's name
     == "3: the course's name has a limit in it, which needs a line of its own"
 }
 
+test "a limit that's typed into the list of subjects is refused" {
+  subjects = each(
+    "Art, sittings: 2",
+    "SITTINGS : any, Art",
+    "Art,\n  sittings 3",
+    "Art, Music sittings: 2",
+    "Art, Musicsittings:1",
+    "Art, sit\u{ad}tings: 2",
+    "Art, sittings: 4",
+    "Art, Sittings : two",
+    "Art, sittings:",
+  )
+  expect mistake_in("# Entry\nsubjects: {subjects}\ncourse: X\n1 at pass: Art")
+    == "2: the subjects have a limit in them, which needs a line of its own"
+}
+
+test "a subject that only mentions sittings isn't taken for a limit" {
+  name = each("Sittings", "June sittings 2026", "Portrait sittings: Oils", "Paper 2: Sittings")
+  expect read("subjects: {name}, 2\ncourse: X\n1 at pass: {name}").subjects == [name, "2"]
+}
+
 test "a course, a list or a subject can have sittings in its name" {
   name = each("ND Art (2 sittings)", "Two sittings: Art", "Sittings", "June sittings 2026")
   text = "subjects: Sittings\nlist Two sittings: Sittings\ncourse: {name}\n1 at pass: Two sittings"

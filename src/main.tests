@@ -91,6 +91,23 @@ test "a bad courses file is refused, and nothing is printed" with scenarios {
   })
 }
 
+test "a limit among the subjects is refused, with the line where they begin" with scenarios {
+  with_tool(() => {
+    scenarios.write_file(
+      "courses.txt",
+      """
+        # Entry for 2027
+        subjects: Art, Music, sittings: 2
+
+        course: ND Fine Art
+          2 at credit: Art, Music
+        """,
+    )
+    expect run_command("checklist courses.txt")
+      == refusal("courses.txt:2: the subjects have a limit in them, which needs a line of its own")
+  })
+}
+
 // Ada's Chemistry can't be one of her sciences, and Musa's two credits in Physics are one subject.
 test "each applicant's verdicts are explained" with scenarios {
   expected = """
