@@ -1,5 +1,5 @@
 // Compiles a requirement into a checklist, and judges applicants by it.
-import ./counting { Test, passes, passes_all }
+import ./counting { Test, passes, passes_all, tally }
 import ./grades { Grade, Result, Subject, best_grades, meets }
 import ./hall
 import ./implied
@@ -19,6 +19,9 @@ pub type Checklist { pub readonly requirement: Requirement, pub readonly tests: 
 pub type Verdict =
   | passed(List<Result>)  // the result that fills each place
   | rejected(List<Size>)  // the positions of the tests that failed
+
+// A test that failed. `number` is as printed on the checklist, and `count` subjects counted for it.
+pub data Shortfall { number: Int, need: Size, count: Size }
 
 pub fn compile(requirement: Requirement) -> Checklist {
   claim result.requirement == requirement
@@ -42,6 +45,35 @@ pub fn Checklist.failed_tests(self, held: [Grade?]) -> List<Size> {
   }
 
   failed
+}
+
+// Returns the first test that these results fail, and goes through none after it.
+pub fn Checklist.first_shortfall(self, results: [Result]) -> Shortfall? {
+  require results.all(each => each.subject < @requirement.subject_count)
+  claim if result is none {
+    passes_all(@tests, best_grades(results, @requirement.subject_count))
+  }
+
+  claim if result is some(shortfall) {
+    is_first_shortfall(shortfall, @tests, best_grades(results, @requirement.subject_count))
+  }
+
+  held = best_grades(results, @requirement.subject_count)
+  for at, test in @tests {
+    count = test.counted(held).size
+    if count < test.need { return Shortfall { number: at + 1, need: test.need, count } }
+  }
+
+  none
+}
+
+// The test with that number really fails, by those figures, and every test before it passes.
+pub spec fn is_first_shortfall(shortfall: Shortfall, tests: [Test], held: [Grade?]) -> Bool {
+  1 <= shortfall.number <= tests.size
+    and shortfall.need == tests[shortfall.number - 1].need
+    and shortfall.count == tally(tests[shortfall.number - 1].minimums, held)
+    and shortfall.count < shortfall.need
+    and every at in 0..shortfall.number - 1 { passes(tests[at], held) }
 }
 
 // `results` has the results of all the applicant's sittings.
