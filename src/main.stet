@@ -1,6 +1,6 @@
 // entry checklist COURSES [--course NAME]
 // entry explain COURSES APPLICANTS [--course NAME]
-// entry shortlist COURSES APPLICANTS [--course NAME]
+// entry shortlist COURSES APPLICANTS [--course NAME] [--reasons]
 //
 // Exits with 2 if the command line or a file is wrong, in which case nothing is printed, and with 3
 // if the output couldn't be written.
@@ -17,12 +17,19 @@ import ./statements { Mistake }
 data Options { command: Command }
 
 type Command =
-  | checklist(courses: cli.File, Selection)                        // print each course's checklist
-  | explain(courses: cli.File, applicants: cli.File, Selection)    // say who passes, and why
-  | shortlist(courses: cli.File, applicants: cli.File, Selection)  // list those who pass
+  // print each course's checklist
+  | checklist(courses: cli.File, Selection)
+  // say who passes, and why
+  | explain(courses: cli.File, applicants: cli.File, Selection)
+  // list those who pass
+  | shortlist(courses: cli.File, applicants: cli.File, Selection, Detail)
 
 data Selection {
   course: Text?,  // only the course with this name
+}
+
+data Detail {
+  reasons: Bool,  // also list the rejected, with a reason for each
 }
 
 Options is cli.Cli { command as "COMMAND" }
@@ -73,7 +80,12 @@ fn print_explanations(courses_file: cli.File, applicants_file: cli.File, selecti
   )
 }
 
-fn print_shortlists(courses_file: cli.File, applicants_file: cli.File, selection: Selection) {
+fn print_shortlists(
+  courses_file: cli.File,
+  applicants_file: cli.File,
+  selection: Selection,
+  detail: Detail,
+) {
   catalog = read_file(courses_file, text => courses.read(text))
   chosen = selection.of(catalog)
   everyone = read_file(applicants_file, text => applicants.read(text, catalog))
@@ -81,6 +93,7 @@ fn print_shortlists(courses_file: cli.File, applicants_file: cli.File, selection
     add => for at, course in chosen {
       if at > 0 { add("\n") }
       add(report.shortlist_page(course, everyone))
+      if detail.reasons { add(report.rejected_list(course, everyone)) }
     }
   )
 }
@@ -90,8 +103,8 @@ fn run(command: Command) {
     :checklist(courses_file, selection) => print_checklists(courses_file, selection)
     :explain(courses_file, applicants_file, selection) =>
       print_explanations(courses_file, applicants_file, selection)
-    :shortlist(courses_file, applicants_file, selection) =>
-      print_shortlists(courses_file, applicants_file, selection)
+    :shortlist(courses_file, applicants_file, selection, detail) =>
+      print_shortlists(courses_file, applicants_file, selection, detail)
   }
 }
 

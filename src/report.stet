@@ -1,10 +1,10 @@
 // Words the checklists, the verdicts and the shortlists for a clerk.
 import ./applicants { Applicant }
-import ./checklist { Checklist, admits }
+import ./checklist { Checklist, Shortfall, admits, compile }
 import ./counting { Test, passes, tally }
 import ./courses { Course }
 import ./grades { Grade, Result, Subject, best_grades, meets }
-import ./shortlist
+import ./shortlist { Reason }
 import ./sittings {
   Choice, Limit, Sitting, all_results, choices, chosen_results, fewest, is_admitted, is_choice,
   is_within_limit, limit_spares_few_sittings, will_do,
@@ -39,6 +39,31 @@ pub fn shortlist_page(course: Course, applicants: [Applicant]) -> Text {
   }
 
   page
+}
+
+// Follows a course's shortlist, and is empty if the course rejects nobody.
+pub fn rejected_list(course: Course, applicants: [Applicant]) -> Text {
+  rejections = shortlist.rejections(course, compile(course.requirement), applicants)
+  if rejections.is_empty() { return "" }
+
+  lines = rejections.map(each => rejection_line(applicants[each.applicant], each.reason))
+  "  Rejected:\n{lines.join("")}"
+}
+
+// However long it is, this is one line, so that a search for the name finds the whole reason.
+fn rejection_line(applicant: Applicant, reason: Reason) -> Text {
+  match reason {
+    :short(shortfall) => "    {applicant.name}: {failed_test(shortfall)}\n"
+    :over_limit(shortfall, choice) => {
+      names = choice.map(at => applicant.sittings[at].name).join(", ")
+      "    {applicant.name}: {failed_test(shortfall)} using {names}; "
+        + "needs more sittings than the {choice.size} allowed\n"
+    }
+  }
+}
+
+fn failed_test(shortfall: Shortfall) -> Text {
+  "fails test {shortfall.number} (needs {shortfall.need}, has {shortfall.count})"
 }
 
 // The applicant's name, and the one grade that counts in each of their subjects.
