@@ -205,6 +205,24 @@ fn shortlist_of(course: DrawnCourse, entries: [Text], applicant_count: Size) -> 
     + ordered.map(entry => "  {entry}\n").join("")
 }
 
+// The first box that the clerk can't tick.
+fn Slips.first_failure(self, boxes: [Test]) -> Text? {
+  at = try boxes.find_where(box => @counted(box.minimums).size < box.need)
+  "fails test {at + 1} (needs {boxes[at].need}, has {@counted(boxes[at].minimums).size})"
+}
+
+// What the enquiry desk tells someone who was rejected.
+fn reason_of(course: DrawnCourse, boxes: [Test], applicant: DrawnApplicant, slips: Slips) -> Text {
+  if slips.first_failure(boxes) is some(failure) { return failure }
+
+  limit = course.limit else panic("only a limit rejects someone who ticks every box")
+  first = applicant.sittings[..limit]
+  chosen = Slips { subjects: slips.subjects, best: model_grades(first, slips.subjects.size) }
+  failure = chosen.first_failure(boxes) else panic("every choice fails")
+  names = first.map(sitting => sitting.name).join(", ")
+  "{failure} using {names}; needs more sittings than the {limit} allowed"
+}
+
 fn expect_pages(intake: drawn.Intake, selection: Str, courses: [DrawnCourse]) {
   var checklists = Page(run_command("checklist courses {selection}").stdout)
   var all_boxes = List<List<Test>>()
@@ -218,11 +236,16 @@ fn expect_pages(intake: drawn.Intake, selection: Str, courses: [DrawnCourse]) {
 
   var explained = Page(run_command("explain courses applicants {selection}").stdout)
   var passed = List.filled(courses.size, List<Text>())
+  var rejected: List<Text> = List.filled(courses.size, "")
   for applicant in intake.applicants {
     slips = explained.heading(applicant, intake.subjects)
     for c, course in courses {
       if explained.verdict(course, all_boxes[c], applicant, slips) is some(entry) {
         passed[c].push(entry)
+      } else {
+        if rejected[c].is_empty() { rejected[c].add("  Rejected:\n") }
+        reason = reason_of(course, all_boxes[c], applicant, slips)
+        rejected[c].add("    {applicant.name}: {reason}\n")
       }
     }
   }
@@ -231,6 +254,8 @@ fn expect_pages(intake: drawn.Intake, selection: Str, courses: [DrawnCourse]) {
   shortlists =
     List.filled_by(courses.size, c => shortlist_of(courses[c], passed[c], intake.applicants.size))
   expect run_command("shortlist courses applicants {selection}").stdout == shortlists.join("\n")
+  expect run_command("shortlist courses applicants {selection} --reasons").stdout
+    == List.filled_by(courses.size, c => shortlists[c] + rejected[c]).join("\n")
 }
 
 test "the printed checklist, explanation and shortlist all agree with the model" (seed: u64)

@@ -77,6 +77,26 @@ awk 'BEGIN {
   for (n = 1; n < 100000; n += 4) print "  Number " n " (1 sitting)"
   for (n = 0; n < 100000; n += 4) print "  Number " n " (2 sittings)"
 }' | cmp - names
+"$PROGRAM" shortlist limited resits --reasons > reasons
+awk 'BEGIN {
+  print "  Rejected:"
+  for (n = 2; n < 100000; n += 4) {
+    print "    Number " n ": fails test 2 (needs 2, has 1) using WAEC, NECO;" \
+      " needs more sittings than the 2 allowed"
+    print "    Number " n + 1 ": fails test 2 (needs 2, has 1)"
+  }
+}' | cat names - | cmp - reasons
+
+# Everyone has eight of the tangled course's nine subjects, so only its last test gives a reason.
+awk 'BEGIN {
+  for (n = 0; n < 100000; n++) {
+    print "applicant: Number " n
+    print "WAEC: Shared 01 C4, Shared 12 C4, Shared 23 C4, Shared 34 C4"
+    print "NECO: Shared 45 C4, Shared 56 C4, Shared 67 C4, Shared 78 C4"
+  }
+}' > near_misses
+"$PROGRAM" shortlist tangled near_misses --reasons > reasons
+expect_count reasons 'fails test 511 (needs 9, has 8)$' 100000
 
 # Output that's lost isn't reported as a success.
 if [ -w /dev/full ]; then
