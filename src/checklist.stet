@@ -4,7 +4,7 @@ import ./grades { Grade, Result, Subject, best_grades, meets }
 import ./hall
 import ./implied
 import ./matching
-import ./requirement { Place, Requirement, can_fill, fills }
+import ./requirement { Place, Requirement, accepts, can_fill, fills }
 
 pub type Checklist { pub readonly requirement: Requirement, pub readonly tests: List<Test> }
   // An applicant passes every test exactly when their subjects can fill all the places.
@@ -59,8 +59,12 @@ pub fn Checklist.first_shortfall(self, results: [Result]) -> Shortfall? {
   }
 
   held = best_grades(results, @requirement.subject_count)
+
+  // A file may list far more subjects than anyone takes, so each test looks at just these.
+  subjects: List<Subject> = List.filled_by(held.size, subject => subject)
+  taken = subjects.filter(subject => held[subject] is not none)
   for at, test in @tests {
-    count = test.counted(held).size
+    count = taken.count(subject => accepts(test.minimums, held, subject))
     if count < test.need { return Shortfall { number: at + 1, need: test.need, count } }
   }
 
