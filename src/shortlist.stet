@@ -1,10 +1,12 @@
 // Picks out the applicants who pass a course, in the order that a school favours them, and gives
 // a reason for each of the others.
 import ./applicants { Applicant }
-import ./checklist { Checklist, Shortfall, admits, can_enter, is_first_shortfall }
+import ./checklist { Checklist, Shortfall, admits, is_first_shortfall }
 import ./courses { Course }
 import ./grades { best_grades }
-import ./sittings { Choice, Sitting, all_results, chosen_results, fewest, is_admitted, is_choice }
+import ./sittings {
+  Choice, Sitting, all_results, chosen_results, fewest, is_admitted, limit_spares_few_sittings,
+}
 
 // `applicant` is a position in the file. `sitting_count` is none if the course has no limit.
 pub data Pass { applicant: Size, sitting_count: Size? }
@@ -109,6 +111,7 @@ fn reason_for(course: Course, checklist: Checklist, sittings: [Sitting]) -> Reas
   if fewest(course.requirement, sittings, limit) is not none { return none }
 
   // All the sittings together fail no test, so the one to name has to come from a choice of them.
+  proof limit_spares_few_sittings(course.requirement.places, sittings, limit)
   choice: Choice = List.filled_by(limit, at => at)
   shortfall = checklist.first_shortfall(chosen_results(sittings, choice))
     else panic("no allowed choice fills the places")
@@ -135,5 +138,20 @@ spec fn is_reason_for(
         checklist.tests,
         best_grades(chosen_results(sittings, choice), count),
       )
+  }
+}
+
+// Nobody is left out of both lists, and nobody is told that they both passed and were rejected.
+pub proof fn everyone_is_on_one_list(
+  course: Course,
+  checklist: Checklist,
+  applicants: [Applicant],
+) {
+  require checklist.requirement == course.requirement
+  claim if passes(course, applicants) returns passed
+      and rejections(course, checklist, applicants) returns rejected {
+    every at in 0..applicants.size {
+      passed.any(each => each.applicant == at) != rejected.any(each => each.applicant == at)
+    }
   }
 }
