@@ -104,6 +104,7 @@ proof fn halls_theorem(
     :filled(chosen) => {
       // The places can be filled, so by the easy half of the theorem, every test passes.
       prove every group in groups { not is_short(places, group, held) } by {
+        // The subjects that fill a group's places all count toward its test.
         filled_places_are_not_short(places, held, chosen, group)
       }
     }

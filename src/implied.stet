@@ -171,6 +171,7 @@ proof fn applicant_gives_cover(
 
   raised = range_list(0, held.size).map(s => qualifies(test.minimums, held, s))
   prove every i, demand in demands { supply(demand.helps, raised) >= demand.need } by {
+    // A subject that counts for the applicant either counts in the base, or was raised and helps.
     prove every s in 0..base.size {
       if qualifies(others[i].minimums, held, s) {
         qualifies(others[i].minimums, base, s) or (raised[s] and demand.helps[s])
