@@ -15,10 +15,11 @@ the others imply, which usually leaves a handful.
     out/entry explain samples/courses.txt samples/applicants.txt
     out/entry explain samples/courses.txt samples/applicants.txt --course "ND Surveying"
     out/entry shortlist samples/courses.txt samples/applicants.txt
+    out/entry shortlist samples/courses.txt samples/applicants.txt --reasons
 
 `checklist` prints each course's tests. `explain` shows which subject fills each place for an
 applicant who passes, and which tests failed for one who doesn't. `shortlist` names those who pass
-each course. All three take `--course`.
+each course, and with `--reasons`, gives a line for each of the others. All three take `--course`.
 
 The exit code is 0 whoever is rejected, 2 for a mistake in the command line or a file, and 3 if the
 output couldn't be written. A closed pipe, as with `| head`, ends it quietly with 141.
@@ -105,6 +106,22 @@ with no limit lists bare names, in the file's order.
       Ada Obi (1 sitting)
       Musa Bello (2 sittings)
 
+## Giving reasons
+
+With `--reasons`, each course's shortlist is followed by those whom it rejects, if there are any, in
+the file's order. Each has one line, which is never wrapped. It gives the first test that they fail,
+by its number on the checklist, with how many subjects it needs and how many they have.
+
+    ND Science: 1 of 3 passed
+      Ada Obi (1 sitting)
+      Rejected:
+        Ngozi Eze: fails test 1 (needs 1, has 0)
+        Tolu Adeyemi: fails test 3 (needs 2, has 1) using WAEC 2024, NECO 2025; needs more sittings than the 2 allowed
+
+Ngozi fails even with all her sittings together, and is counted on all of them. Tolu fails only
+because of the limit, so that line gives the first choice of sittings, and says so. Every other
+choice fails too, though perhaps on another test, and `explain` shows them all.
+
 ## What's proved
 
 **Reading the files.** Whenever a file is accepted:
@@ -146,6 +163,16 @@ with no limit lists bare names, in the file's order.
   of the number of sittings that their explanation uses, and then as in the file. Printing their
   names is only tested.
 
+**Finding reasons.** For each course:
+
+- Every applicant is either among those who pass or among the rejected, and never both. The rejected
+  are in the file's order, once each.
+- A reason's test really failed, and every test before it passed. Its number, the count that it
+  needs and the applicant's count are the true ones.
+- The limit is blamed just when all the applicant's sittings together would do. The test is then on
+  their earliest sittings, as many as the limit allows, and otherwise on all of them.
+- Printing the two lists, and the wording of each line, are only tested.
+
 **Wording an explanation.**
 
 - It begins with "passes" if a choice of sittings that the course allows can fill its places, and
@@ -159,8 +186,8 @@ with no limit lists bare names, in the file's order.
 
 src/checklist.stet and src/sittings.stet have the main claims, and src/hall.stet has the proof of
 Hall's theorem. The claims about reading are on `read` in src/statements.stet, src/courses.stet and
-src/applicants.stet. They, and those about wording and shortlists, cover the calls that return:
-those parts aren't proved never to panic.
+src/applicants.stet. They, and those about wording, shortlists and reasons, cover the calls that
+return: those parts aren't proved never to panic.
 
 ## What's only tested
 
@@ -176,9 +203,9 @@ those parts aren't proved never to panic.
   `Grades`, `Using`, `Filled by`, `Counted` and `Grade too low` lines. Also opening the files,
   `--course`, and putting each verdict under the right applicant. One test plays a clerk who has
   only the printed checklists. It compares each outcome with trying every choice of sittings and
-  every way to fill the places, and checks every line that `explain` and `shortlist` print. Its
-  files have up to eight subjects, three lists, three courses of up to six places, and four
-  applicants with up to four sittings.
+  every way to fill the places, and checks every line that `explain` and `shortlist` print, with and
+  without `--reasons`. Its files have up to eight subjects, three lists, three courses of up to six
+  places, and four applicants with up to four sittings.
 - Speed. A course of nine places takes under a second with up to 200 subjects, and about three with
   1,000 subjects and all 511 tests. Finding implied tests is an exhaustive search, so a contrived
   course could take longer. For 100,000 applicants with three sittings of nine subjects each,
@@ -186,3 +213,6 @@ those parts aren't proved never to panic.
   sittings. On a course with all 511 tests, `shortlist` takes no longer, and `explain` about eleven.
   The choices grow with the cube of one applicant's sittings: 200 at a limit of three can take two
   seconds, 430 MB of memory and 200 MB of explanation.
+- The speed of `--reasons`. For that intake, it adds about a second on the sample courses. If all
+  100,000 fail only the last of 511 tests, the run takes about five seconds, or ten with 1,000
+  subjects.
