@@ -124,6 +124,9 @@ choice fails too, though perhaps on another test, and `explain` shows them all.
 
 ## What's proved
 
+The proofs are about the tests, verdicts and lists that `entry` works out. Printing them is only
+tested, even for the clerk's checklist, apart from what's under "Wording an explanation".
+
 **Reading the files.** Whenever a file is accepted:
 
 - Each line that isn't blank or a comment is read once, into the statement that it begins or
@@ -140,12 +143,16 @@ choice fails too, though perhaps on another test, and `explain` shows them all.
   nine grades.
 - Somebody could enter each course.
 
+These rules take each line as it's typed. A limit, a requirement or a result that's typed into a name
+should be refused, but that's only tested, and some are missed. `course: ND Art (sittings: 2)` is
+read as just a name, and sets no limit. REVIEWS.md has the other known cases.
+
 **Judging.** For every requirement and applicant:
 
 - An applicant passes the checklist exactly when their subjects can fill all the places at the
   required grades, with none used twice. The order of the tests makes no difference.
-- A subject taken in several sittings under the same name counts once, at the best grade that was
-  earned in it.
+- A subject taken in several sittings under the same name counts once, at its best grade in the
+  sittings being used.
 - A pass comes with one of the applicant's own results for each place, all in different subjects.
 - A rejection names every test that failed, at least one, and no others.
 - No test is implied by the others: for each, there are grades that fail it and pass the rest.
@@ -159,9 +166,8 @@ choice fails too, though perhaps on another test, and `explain` shows them all.
 - No smaller choice would do than the one that's used, and no earlier one of the same size.
 - A limit makes no difference to the verdict of someone who has no more sittings than it allows.
 - Choosing always ends with an answer, unless memory or the stack runs out.
-- A shortlist has exactly those whose explanation begins with "passes", once each. They're in order
-  of the number of sittings that their explanation uses, and then as in the file. Printing their
-  names is only tested.
+- A shortlist has exactly those whom `explain` passes, once each. On a limited course, those who
+  need fewer sittings come first. Otherwise they're in the file's order.
 
 **Finding reasons.** For each course:
 
@@ -169,9 +175,9 @@ choice fails too, though perhaps on another test, and `explain` shows them all.
   are in the file's order, once each.
 - A reason's test really failed, and every test before it passed. Its number, the count that it
   needs and the applicant's count are the true ones.
-- The limit is blamed just when all the applicant's sittings together would do. The test is then on
-  their earliest sittings, as many as the limit allows, and otherwise on all of them.
-- Printing the two lists, and the wording of each line, are only tested.
+- A rejection is blamed on the limit exactly when all the applicant's sittings together would pass.
+  That reason counts their first sittings in the file, as many as the limit allows.
+- Any other reason counts all their sittings, even if the course allows fewer.
 
 **Wording an explanation.**
 
@@ -180,14 +186,14 @@ choice fails too, though perhaps on another test, and `explain` shows them all.
 - A pass on a limited course is filled from the chosen sittings' results alone.
 - Only someone who would pass with all their sittings is told that they need more than the limit.
   They're shown every choice of that many, in order, and there's at least one.
-- A rejection has a `Fails test` entry for just the tests that failed, on each choice that it shows,
-  or else on all the sittings. Each begins with the test's number, how many it needs, and the count
-  that the applicant was judged by.
+- A rejection has a `Fails test` entry for each test that failed, and no others. It gives the test's
+  number, how many subjects it needs, and how many the applicant has. Under a choice of sittings,
+  it counts just those, and otherwise all of them.
 
 src/checklist.stet and src/sittings.stet have the main claims, and src/hall.stet has the proof of
 Hall's theorem. The claims about reading are on `read` in src/statements.stet, src/courses.stet and
-src/applicants.stet. They, and those about wording, shortlists and reasons, cover the calls that
-return: those parts aren't proved never to panic.
+src/applicants.stet. Reading, wording, shortlists and reasons are proved right whenever they give an
+answer, but aren't proved never to crash.
 
 ## What's only tested
 
