@@ -1,13 +1,7 @@
 # Notes
 
 ## Open questions
-- **What should `--reasons` say of someone who fails only because of the limit on sittings?** The
-  ticket asks for "the first test that the applicant fails", but with all their sittings they fail
-  none. A bare `fails test 3 (needs 2, has 1)` would be untrue of their results, and the limit alone
-  would name no test (rule 4). So their line gives the first failure that `explain` shows, the
-  sittings that it's on, and the limit. Is this wording right for the enquiry desk?
-
-      Tolu Adeyemi: fails test 3 (needs 2, has 1) using WAEC 2024, NECO 2025; needs more sittings than the 2 allowed
+None.
 
 ## Rules that must always hold
 1. Nobody is rejected if a choice of sittings that the course allows fills all its places at the
