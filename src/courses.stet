@@ -20,6 +20,12 @@ pub type Catalog {
     }
   }
 
+  // No subject, list or course has a name that could hide a limit.
+  claim every name_key, _ in @meanings { is_just_a_name(name_key) }
+  claim every course in @courses { is_just_a_name(key(course.name)) }
+
+spec fn is_just_a_name(name_key: Str) -> Bool { not name_key.contains("sitting") }
+
 type Meanings = Map<Text, Meaning>  // by the key of each name
 type Meaning = subject(Subject) | list(List<Subject>)
 

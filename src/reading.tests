@@ -1,5 +1,5 @@
 // Reads drawn files, as they are and with one slip of the keyboard.
-import random
+import random { Rng }
 import ./applicants
 import ./courses
 import ./drawn { Intake }
@@ -106,6 +106,41 @@ test "a file is refused if the last subject or grade on any line is misspelled" 
     if is_heading or line.is_blank() { return line }
     if line.trim_end().strip_suffix(",") is some(rest) { "{rest}x," } else { "{line.trim_end()}x" }
   }))
+}
+
+// Returns two copies of the file for each line that isn't blank or a comment. One has the remark
+// before the line's first colon, and the other after its last word.
+fn with_each_remark(file: Str, remark: Str) -> List<Text> {
+  in_heads = with_each_line(file, line => {
+    (head, some(body)) = line.cut(':') else return line
+    "{head}{remark}:{body}"
+  })
+
+  in_heads + with_each_line(file, line => {
+    if line.is_blank() { return line }
+    if line.trim_end().strip_suffix(",") is some(rest) { "{rest}{remark}," } else { line + remark }
+  })
+}
+
+fn one_of(edit rng: Rng, choices: [Text]) -> Text { choices[rng.below(choices.size)] }
+
+// Sets the words off from what's around them, in one of the ways that people do.
+fn set_off(edit rng: Rng, words: Str) -> Text {
+  before = one_of(edit rng, [" ", ", ", "; ", ". ", " (", "[", " - ", "/", "_", "—", " “"])
+  before + words + one_of(edit rng, [" ", ".", ")", "]", ";", "*", "”"])
+}
+
+// Wherever it landed, accepting the file would pass people on more sittings than were meant.
+test "a file is refused if a limit is typed onto another line, in any words" (seed: u64) {
+  intake = drawn.draw(seed)
+  var rng = random.new(seed)
+  word = one_of(edit rng, ["sittings", "sitting", "Sittings", "SITTING", "sit\u{ad}ting(s)"])
+  most = one_of(edit rng, ["1", "2", "4", "two", "at most 3"])
+  gap = one_of(edit rng, ["", " ", ": ", " = ", "-", " allowed "])
+  limit = if rng.chance(0.5) { word + gap + most } else { most + gap + word }
+  for file in with_each_remark(intake.courses_file, set_off(edit rng, limit)) {
+    expect courses.read(file) fails Mistake { .. }
+  }
 }
 
 // Nobody can see these, so nobody could be expected to take them out.
