@@ -18,6 +18,7 @@ None.
 9. `shortlist` passes exactly those whom `explain` passes, once each.
 10. With `--reasons`, every applicant appears exactly once under each course shown, as passed or as
     rejected. The option never changes who passes, or their order.
+11. No file is accepted if the name of a course, a subject or a list has `sitting` in it.
 
 ## Other rules
 - A file with a mistake is refused whole, with the line where the faulty statement begins, and no
@@ -29,8 +30,6 @@ None.
 - A course is refused if it asks for no subjects, or if nobody could fill its places.
 - The general `sittings:` line can be anywhere before the first course, even above `subjects:`. A
   limit is written as just `1`, `2`, `3` or `any`, so `02` and `two` are refused.
-- A limit that's typed under `subjects:` is refused. That's a subject that begins with `sittings:`,
-  whatever follows, or that has words such as `sittings: 2` or `sittings 2` anywhere in it.
 - For someone who fails even with all their sittings, `--reasons` counts all of them, as `explain`
   does, though the course may allow fewer.
 - Choices of sittings are ordered by their first sitting, then their second, then their third. So
@@ -38,7 +37,7 @@ None.
 - Two subjects, lists, courses or applicants can't share a name, nor can two of one applicant's
   sittings, and a sitting can't have a subject twice. Tell namesakes apart by their exam numbers.
 - A name can have a colon in it, but mustn't hide another line. So a course's name is refused if it
-  has words such as `1 at credit` or `sittings: 2`, an applicant's or a sitting's if it has a
+  has words such as `1 at credit`, an applicant's or a sitting's if it has a
   subject followed by a grade, and a sitting's if its first word is `applicant` and more follow.
 - An applicant needs at least one sitting, and each file at least one course or applicant.
 - Files are UTF-8. Outside a comment, a mark that changes the direction of text is refused, and so

@@ -202,10 +202,6 @@ fn Catalog.add_subjects(edit self, statement: Statement) {
   claim if succeeds { are_defined_by(@subjects, @meanings, [statement]) }
 
   for name in statement.items() {
-    if has_limit(name) or starts_like_limit(name) {
-      fail statement.mistake("the subjects have a limit in them, which needs a line of its own")
-    }
-
     define(edit @meanings, statement, name, :subject(@subjects.size))
     @subjects.push(name)
   }
@@ -228,12 +224,24 @@ fn Catalog.add_list(edit self, statement: Statement, earlier: ProofOnly<List<Sta
 }
 
 fn define(edit meanings: Meanings, statement: Statement, name: Str, take meaning: Meaning) {
+  check_name(statement, name)
   name_key = key(name)
   if meanings.has(name_key) {
     fail statement.mistake("\"{name}\" is already the name of a subject or a list")
   }
 
   meanings[name_key] = meaning
+}
+
+// Refuses the name of a subject, a list or a course, if something could be lost in it.
+fn check_name(statement: Statement, name: Str) {
+  claim succeeds == is_just_a_name(key(name))
+
+  if key(name).contains("sitting") {
+    fail statement.mistake(
+      "take \"sitting\" out of the name \"{name}\", and give any limit a line of its own"
+    )
+  }
 }
 
 // Returns the subjects that a statement names, directly or through lists, each of them once.
@@ -264,16 +272,14 @@ fn Catalog.members(self, statement: Statement) -> List<Subject> {
 fn Catalog.read_course(self, section: Section, general: Limit?) -> Course {
   claim if succeeds { is_course_of(result, section, @meanings, @subjects.size) }
   claim if succeeds { is_limit_in(section.contents, result.limit, general) }
+  claim if succeeds { is_just_a_name(key(result.name)) }
 
   heading = section.heading
   if has_requirement(heading.body) {
     fail heading.mistake("the course's name has a requirement in it, which needs a line of its own")
   }
 
-  if has_limit(heading.body) {
-    fail heading.mistake("the course's name has a limit in it, which needs a line of its own")
-  }
-
+  check_name(heading, heading.body)
   limit = read_limit(section.contents, general)
   lines = section.contents.filter(statement => not is_limit(statement))
   if lines.is_empty() { fail heading.mistake("this course asks for no subjects") }
@@ -367,19 +373,6 @@ fn read_limit(lines: [Statement], inherited: Limit?) -> Limit? {
   }
 
   limit
-}
-
-// Whether the name has words such as "sittings: 2" in it, even with no space before them.
-fn has_limit(name: Str) -> Bool {
-  words = statements.words_in(name)
-  any at in 1..words.size {
-    words[at - 1].ends_with("sittings") and words[at] is "1" | "2" | "3" | "any"
-  }
-}
-
-// Whether the name would be taken for a limit on a line of its own, even one with a wrong number.
-fn starts_like_limit(name: Str) -> Bool {
-  name.cut(':') is (head, some(_)) and key(head) == "sittings"
 }
 
 // A course that would reject an applicant with an A1 in everything has surely been mistyped.

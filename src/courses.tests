@@ -143,35 +143,45 @@ test "a limit doesn't stand in for the subjects, or for a course's requirement" 
   expect mistake_in("sittings: 2\ncourse: X") == `1: the file must begin with "subjects:"`
 }
 
+fn limit_advice(name: Str) -> Text {
+  "take \"sitting\" out of the name \"{name}\", and give any limit a line of its own"
+}
+
 test "a limit that's typed on the heading's line isn't lost in the course's name" {
   name = each("X sittings: 2", "X, SITTINGS : any", "Xsittings:1", "X sittings 3")
-  expect mistake_in("{preamble}course: {name}\n1 at credit: Physics")
-    == "3: the course's name has a limit in it, which needs a line of its own"
+  expect mistake_in("{preamble}course: {name}\n1 at credit: Physics") == "3: {limit_advice(name)}"
 }
 
 test "a limit that's typed into the list of subjects is refused" {
-  subjects = each(
-    "Art, sittings: 2",
-    "SITTINGS : any, Art",
-    "Art,\n  sittings 3",
-    "Art, Music sittings: 2",
-    "Art, Musicsittings:1",
-    "Art, sit\u{ad}tings: 2",
-    "Art, sittings: 4",
-    "Art, Sittings : two",
-    "Art, sittings:",
+  (subjects, name) = each(
+    ("Art, sittings: 2", "sittings: 2"),
+    ("SITTINGS : any, Art", "SITTINGS : any"),
+    ("Art,\n  sittings 3", "sittings 3"),
+    ("Art, Music sittings: 2", "Music sittings: 2"),
+    ("Art, Musicsittings:1", "Musicsittings:1"),
+    ("Art, sit\u{ad}tings: 2", "sittings: 2"),
+    ("Art, sittings: 4", "sittings: 4"),
+    ("Art, Sittings : two", "Sittings : two"),
+    ("Art, sittings:", "sittings:"),
   )
   expect mistake_in("# Entry\nsubjects: {subjects}\ncourse: X\n1 at pass: Art")
-    == "2: the subjects have a limit in them, which needs a line of its own"
+    == "2: {limit_advice(name)}"
 }
 
-test "a subject that only mentions sittings isn't taken for a limit" {
-  name = each("Sittings", "June sittings 2026", "Portrait sittings: Oils", "Paper 2: Sittings")
-  expect read("subjects: {name}, 2\ncourse: X\n1 at pass: {name}").subjects == [name, "2"]
+test "a subject or a course can't so much as mention a sitting" {
+  name = each(
+    "Sittings",
+    "June sittings 2026",
+    "Portrait sittings: Oils",
+    "Paper 2: Sittings",
+    "Two sittings: Art",
+    "Babysitting",
+  )
+  expect mistake_in("subjects: {name}, 2\ncourse: X\n1 at pass: 2") == "1: {limit_advice(name)}"
+  expect mistake_in("{preamble}course: {name}\n1 at pass: Maths") == "3: {limit_advice(name)}"
 }
 
-test "a course, a list or a subject can have sittings in its name" {
-  name = each("ND Art (2 sittings)", "Two sittings: Art", "Sittings", "June sittings 2026")
-  text = "subjects: Sittings\nlist Two sittings: Sittings\ncourse: {name}\n1 at pass: Two sittings"
-  expect read(text).courses[0].name == name and limits_in(text) == "any"
+test "nor can a list, even one that no course uses" {
+  expect mistake_in("{preamble}list Two sittings: Maths\ncourse: X\n1 at pass: Maths")
+    == "3: {limit_advice("Two sittings")}"
 }

@@ -92,6 +92,7 @@ test "a bad courses file is refused, and nothing is printed" with scenarios {
 }
 
 test "a limit among the subjects is refused, with the line where they begin" with scenarios {
+  advice = `take "sitting" out of the name "sittings: 2", and give any limit a line of its own`
   with_tool(() => {
     scenarios.write_file(
       "courses.txt",
@@ -103,8 +104,7 @@ test "a limit among the subjects is refused, with the line where they begin" wit
           2 at credit: Art, Music
         """,
     )
-    expect run_command("checklist courses.txt")
-      == refusal("courses.txt:2: the subjects have a limit in them, which needs a line of its own")
+    expect run_command("checklist courses.txt") == refusal("courses.txt:2: {advice}")
   })
 }
 
