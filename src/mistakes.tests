@@ -49,3 +49,31 @@ test "a limit in a subject's or a list's name is refused" with scenarios {
     limit_advice("Arts (one SITTING)"),
   )
 }
+
+const art_and_music = "{subjects}\ncourse: ND Art\n  2 at credit: Art, Music\n"
+
+fn colon_advice(name: Str) -> Text {
+  "take the colon out of the name \"{name}\", or split the line if two have run together"
+}
+
+test "a mistyped heading isn't taken for a sitting of the applicant above" with scenarios {
+  heading = each("applicant; Musa Bello", "APPLICANT-Musa Bello", "2. Applicant Musa Bello")
+  applicants = "applicant: Ada Obi\n  WAEC 2025: Art C4\n{heading} NECO 2026: Music C4\n"
+  advice = `take "applicant" out of the sitting's name, or give "applicant: NAME" a line of its own`
+  expect_refusal(art_and_music, applicants, "applicants.txt:3", advice)
+}
+
+test "two applicants on one line aren't read as one" with scenarios {
+  name = "Ada Obi applicant: Musa Bello"
+  applicants = "applicant: {name}\n  WAEC 2025: Art C4, Music C4\n"
+  expect_refusal(art_and_music, applicants, "applicants.txt:1", colon_advice(name))
+}
+
+test "a mistyped requirement isn't lost in a course's or a subject's name" with scenarios {
+  (line, rest) = ("1 at credits: English", "  2 at credit: Art, Music\n")
+  applicants = "applicant: Ada Obi\n  WAEC 2025: Art C4, Music C4\n"
+  in_heading = "{subjects}\n\ncourse: ND Art {line}\n{rest}"
+  expect_refusal(in_heading, applicants, "courses.txt:3", colon_advice("ND Art {line}"))
+  in_subjects = "{subjects}, {line}\ncourse: ND Art\n{rest}"
+  expect_refusal(in_subjects, applicants, "courses.txt:1", colon_advice(line))
+}
