@@ -15,6 +15,11 @@ pub fn read(text: Str, catalog: Catalog) -> List<Applicant> {
       and every at, section in sections.named { is_applicant_of(result[at], section, catalog) }
   }
 
+  // No applicant or sitting has a name that could hide something else.
+  claim if succeeds {
+    every applicant in result { has_plain_names(applicant) }
+  }
+
   sections = statements.sections(statements.read(text), "applicant")
   if sections.preamble.first() is some(stray) {
     fail stray.mistake(`the file must begin with "applicant:"`)
@@ -49,6 +54,15 @@ spec fn spells(item: Str, result: Result, catalog: Catalog) -> Bool {
     and key(name) == key(catalog.subjects[result.subject])
     and label.lower_ascii() == result.grade.label.lower_ascii()
 }
+
+spec fn has_plain_names(applicant: Applicant) -> Bool {
+  is_applicant_name(applicant.name)
+    and every sitting in applicant.sittings { is_sitting_name(sitting.name) }
+}
+
+spec fn is_applicant_name(name: Str) -> Bool { not name.has(':') }
+
+spec fn is_sitting_name(name: Str) -> Bool { not key(name).contains("applicant") }
 
 fn read_applicant(section: Section, catalog: Catalog) -> Applicant {
   claim if succeeds { is_applicant_of(result, section, catalog) }

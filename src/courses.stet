@@ -20,11 +20,13 @@ pub type Catalog {
     }
   }
 
-  // No subject, list or course has a name that could hide a limit.
+  // No subject, list or course has a name that could hide a limit or another line.
   claim every name_key, _ in @meanings { is_just_a_name(name_key) }
   claim every course in @courses { is_just_a_name(key(course.name)) }
 
-spec fn is_just_a_name(name_key: Str) -> Bool { not name_key.contains("sitting") }
+spec fn is_just_a_name(name_key: Str) -> Bool {
+  not name_key.contains("sitting") and not name_key.has(':')
+}
 
 type Meanings = Map<Text, Meaning>  // by the key of each name
 type Meaning = subject(Subject) | list(List<Subject>)

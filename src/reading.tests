@@ -143,6 +143,40 @@ test "a file is refused if a limit is typed onto another line, in any words" (se
   }
 }
 
+// Its colon still gives the second line away when its words don't.
+test "a file is refused if one line is typed onto another, however it's misspelled" (seed: u64) {
+  intake = drawn.draw(seed)
+  if intake.has_impossible_course() { return }
+  var rng = random.new(seed)
+  lines = (intake.courses_file + intake.applicants_file).lines()
+    .filter(line => line.has(':') and not line.has('#'))
+    .map(line => "{line.trim()}")
+  stray = one_of(edit rng, lines).replace(one_of(edit rng, ["a", "t", "C", " "]), "x")
+  remark = set_off(edit rng, stray)
+  for file in with_each_remark(intake.courses_file, remark) {
+    expect courses.read(file) fails Mistake { .. }
+  }
+
+  catalog = courses.read(intake.courses_file)
+  for file in with_each_line(intake.applicants_file, line => {
+    if line.is_blank() { line } else { line + remark }
+  }) {
+    expect applicants.read(file, catalog) fails Mistake { .. }
+  }
+}
+
+// Accepting the file would give one applicant's slips to the one before.
+test "a file is refused if a mistyped heading runs into its first slip" (seed: u64) {
+  intake = drawn.draw(seed)
+  if intake.has_impossible_course() { return }
+  var rng = random.new(seed)
+  before = one_of(edit rng, ["", "", "2. ", "next ", "x"])
+  colon = one_of(edit rng, ["", " ", ";", ",", ".", "-", "=", "s ", "\u{ff1a}"])
+  word = one_of(edit rng, ["applicant", "Applicant", "APPLI\u{200b}CANT"])
+  file = "{intake.applicants_file}{before}{word}{colon}Ada Obi NABTEB: {intake.subjects[0]} A1"
+  expect applicants.read(file, courses.read(intake.courses_file)) fails Mistake { .. }
+}
+
 // Nobody can see these, so nobody could be expected to take them out.
 const invisibles: List<Char> = [
   '\u{ad}', '\u{34f}', '\u{200b}', '\u{200c}', '\u{200d}', '\u{2060}', '\u{fe0f}', '\u{feff}',
