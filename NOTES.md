@@ -18,7 +18,10 @@ None.
 9. `shortlist` passes exactly those whom `explain` passes, once each.
 10. With `--reasons`, every applicant appears exactly once under each course shown, as passed or as
     rejected. The option never changes who passes, or their order.
-11. No file is accepted if the name of a course, a subject or a list has `sitting` in it.
+11. No file is accepted if a name breaks one of these rules, which ignore case:
+    - No name has a colon.
+    - The name of a course, a subject or a list doesn't have `sitting` anywhere in it.
+    - A sitting's name doesn't have `applicant` anywhere in it.
 
 ## Other rules
 - A file with a mistake is refused whole, with the line where the faulty statement begins, and no
@@ -36,9 +39,8 @@ None.
   the first with the fourth comes before the second with the third.
 - Two subjects, lists, courses or applicants can't share a name, nor can two of one applicant's
   sittings, and a sitting can't have a subject twice. Tell namesakes apart by their exam numbers.
-- A name can have a colon in it, but mustn't hide another line. So a course's name is refused if it
-  has words such as `1 at credit`, an applicant's or a sitting's if it has a
-  subject followed by a grade, and a sitting's if its first word is `applicant` and more follow.
+- A course's name is refused if it has words such as `1 at credit`, and an applicant's or a
+  sitting's if it has a subject followed by a grade.
 - An applicant needs at least one sitting, and each file at least one course or applicant.
 - Files are UTF-8. Outside a comment, a mark that changes the direction of text is refused, and so
   is a control character that isn't white space.

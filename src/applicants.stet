@@ -60,12 +60,13 @@ spec fn has_plain_names(applicant: Applicant) -> Bool {
     and every sitting in applicant.sittings { is_sitting_name(sitting.name) }
 }
 
-spec fn is_applicant_name(name: Str) -> Bool { not name.has(':') }
+spec fn is_applicant_name(name: Str) -> Bool { not key(name).has(':') }
 
 spec fn is_sitting_name(name: Str) -> Bool { not key(name).contains("applicant") }
 
 fn read_applicant(section: Section, catalog: Catalog) -> Applicant {
   claim if succeeds { is_applicant_of(result, section, catalog) }
+  claim if succeeds { has_plain_names(result) }
 
   if has_result(section.heading.body, catalog) {
     fail section.heading.mistake(
@@ -73,6 +74,7 @@ fn read_applicant(section: Section, catalog: Catalog) -> Applicant {
     )
   }
 
+  section.heading.refuse_colon_in(section.heading.body)
   if section.contents.is_empty() {
     fail section.heading.mistake("this applicant has no sittings")
   }
@@ -92,9 +94,12 @@ fn read_applicant(section: Section, catalog: Catalog) -> Applicant {
 
 fn read_sitting(sitting: Statement, catalog: Catalog) -> Sitting {
   claim if succeeds { is_sitting_of(result, sitting, catalog) }
+  claim if succeeds { is_sitting_name(result.name) }
 
-  if key(sitting.head).starts_with("applicant ") {
-    fail sitting.mistake(`expected a colon straight after "applicant"`)
+  if key(sitting.head).contains("applicant") {
+    fail sitting.mistake(
+      `take "applicant" out of the sitting's name, or give "applicant: NAME" a line of its own`
+    )
   }
 
   if has_result(sitting.head, catalog) {

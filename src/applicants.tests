@@ -79,13 +79,20 @@ test "a result isn't lost in a sitting's name" {
 }
 
 test "an applicant isn't taken for a sitting of the one before" {
-  expect mistake_in("applicant: Ada\nWAEC: Maths F9\nApplicant Musa: Maths A1")
-    == `3: expected a colon straight after "applicant"`
+  head = each("Applicant Musa", "Applicant's second", "Reapplicants")
+  expect mistake_in("applicant: Ada\nWAEC: Maths F9\n{head}: Maths A1")
+    == `3: take "applicant" out of the sitting's name, or give "applicant: NAME" a line of its own`
 }
 
-test "a name can have a colon, a subject or a grade in it" {
-  name = each("Musa (exam no: 42)", "Musa, Hall: B2", "Musa, Fine Art", "Aftermaths C6")
-  sitting = each("Maths resit", "Centre B2", "Applicant's second")
+test "an applicant's name can't have a colon in it" {
+  name = each("Musa (exam no: 42)", "Musa:", ": Musa")
+  expect mistake_in("applicant: {name}\nWAEC: Maths C6")
+    == "1: take the colon out of the name \"{name}\", or split the line if two have run together"
+}
+
+test "a name can have a subject or a grade in it" {
+  name = each("Musa, Hall B2", "Musa, Fine Art", "Aftermaths C6")
+  sitting = each("Maths resit", "Centre B2")
   expect read("applicant: {name}\n{sitting}: Maths C6", catalog())
     == [Applicant { name, sittings: [maths(sitting, :c6)] }]
 }

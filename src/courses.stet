@@ -244,6 +244,8 @@ fn check_name(statement: Statement, name: Str) {
       "take \"sitting\" out of the name \"{name}\", and give any limit a line of its own"
     )
   }
+
+  statement.refuse_colon_in(name)
 }
 
 // Returns the subjects that a statement names, directly or through lists, each of them once.

@@ -83,9 +83,16 @@ test "a requirement that's typed on the heading's line isn't lost in the course'
     == "3: the course's name has a requirement in it, which needs a line of its own"
 }
 
-test "a course's name can have a colon, a subject or a number in it" {
-  name = each("HND Science: Chemistry", "ND 2 at Yaba: Maths", "ND Art (entry at credit level)")
+test "a course's name can have a subject or a number in it" {
+  name = each("HND Science, Chemistry", "ND 2 at Yaba (Maths)", "ND Art (entry at credit level)")
   expect read("{preamble}course: {name}\n1 at credit: Physics").courses[0].name == name
+}
+
+test "a course's or a subject's name can't have a colon in it" {
+  name = each("HND Science: Chemistry", "ND 2 at Yaba: Maths", "ND Art course: HND Art")
+  advice = "take the colon out of the name \"{name}\", or split the line if two have run together"
+  expect mistake_in("{preamble}course: {name}\n1 at credit: Physics") == "3: {advice}"
+  expect mistake_in("subjects: Art, {name}\ncourse: X\n1 at credit: Art") == "1: {advice}"
 }
 
 test "an invisible character doesn't make a second subject" {

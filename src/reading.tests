@@ -70,11 +70,12 @@ fn expect_refusals(intake: Intake, damaged: fn(Str) -> List<Text>) {
 
   for file in damaged(intake.courses_file) {
     // A slip under "subjects:" only makes another subject, since that's where they're spelled.
-    // But a limit mustn't be lost there.
+    // But a limit or a line with its colon mustn't be lost there.
     if statements.read(file) returns changed
         and changed[0].items() returns subjects
         and subjects.join(",") != intake.subjects.join(",")
-        and not changed[0].body.lower_ascii().contains("sittings") {
+        and not changed[0].body.lower_ascii().contains("sittings")
+        and not changed[0].body.has(':') {
       continue
     }
 

@@ -153,6 +153,17 @@ pub spec fn are_sections_of(sections: Sections, statements: [Statement], keyword
 
 pub fn Statement.mistake(self, message: Str) -> Mistake { Mistake { line: @line, message } }
 
+// Only the first colon on a line ends a head, so one in a name may be a second line's.
+pub fn Statement.refuse_colon_in(self, name: Str) {
+  claim fails == key(name).has(':')
+
+  if key(name).has(':') {
+    fail @mistake(
+      "take the colon out of the name \"{name}\", or split the line if two have run together"
+    )
+  }
+}
+
 // Splits the body at its commas.
 pub fn Statement.items(self) -> List<Str> {
   claim if succeeds { result == @body.parts(',').map(part => part.trim()) }
