@@ -77,3 +77,26 @@ test "a mistyped requirement isn't lost in a course's or a subject's name" with 
   in_subjects = "{subjects}, {line}\ncourse: ND Art\n{rest}"
   expect_refusal(in_subjects, applicants, "courses.txt:1", colon_advice(line))
 }
+
+const grade_advice = "take the grade out of the sitting's name, and put any result after the colon"
+const comma_advice = "take the comma out of the sitting's name, and put any result after the colon"
+
+test "a result in brackets isn't lost in a sitting's or an applicant's name" with scenarios {
+  result = each("(Music C4)", "(Musik c4)")
+  in_sitting = "applicant: Ada Obi\n  WAEC 2026 {result}: Art C4\n"
+  expect_refusal(art_and_music, in_sitting, "applicants.txt:2", grade_advice)
+  in_heading = "applicant: Ada Obi {result}\n  WAEC 2026: Art C4\n"
+  advice = "take the grade out of the applicant's name, and put any result in a sitting below it"
+  expect_refusal(art_and_music, in_heading, "applicants.txt:1", advice)
+}
+
+test "a misspelled result that runs into the next slip isn't lost" with scenarios {
+  (result, advice) = each(("Musik C4", grade_advice), ("Music C7", comma_advice))
+  applicants = "applicant: Ada Obi\n  WAEC 2025: Art C4\n    {result}, NECO 2026: English C4\n"
+  expect_refusal(art_and_music, applicants, "applicants.txt:3", advice)
+}
+
+test "two sittings can't print as four" with scenarios {
+  applicants = "applicant: Ada Obi\n  WAEC, 2025: Art C4\n  NECO, 2026: Music C4\n"
+  expect_refusal(art_and_music, applicants, "applicants.txt:2", comma_advice)
+}
