@@ -62,7 +62,9 @@ spec fn has_plain_names(applicant: Applicant) -> Bool {
 
 spec fn is_applicant_name(name: Str) -> Bool { not key(name).has(':') }
 
-spec fn is_sitting_name(name: Str) -> Bool { not key(name).contains("applicant") }
+spec fn is_sitting_name(name: Str) -> Bool {
+  not key(name).contains("applicant") and not name.has(',')
+}
 
 fn read_applicant(section: Section, catalog: Catalog) -> Applicant {
   claim if succeeds { is_applicant_of(result, section, catalog) }

@@ -106,3 +106,28 @@ test "two files from a Windows editor can be joined" {
   file = "\u{feff}applicant: Ada\r\nWAEC: Maths C6\r\n\u{feff}applicant: Musa\r\nWAEC: Maths A1\r\n"
   expect read(file, catalog()).map(each => each.name).join(", ") == "Ada, Musa"
 }
+
+// The pieces of a drawn name. An accent may be typed with its letter, or after it.
+table Piece      | text: Str         | is_in_word: Bool {
+  grade          | "C4"              | true
+  lower_grade    | "f9"              | true
+  not_a_grade    | "C7"              | true
+  letter         | "x"               | true
+  digit          | "0"               | true
+  accented       | "Ọ"               | true
+  accents_after  | "O\u{323}\u{300}" | true
+  accented_grade | "C\u{300}4"       | true
+  space          | " "               | false
+  bracket        | "("               | false
+  underscore     | "_"               | false
+  dash           | "–"               | false
+  stray_accent   | "/\u{301}"        | false
+}
+
+test "a name is refused exactly when a grade stands in it as a word" (pieces: List<Piece>) {
+  name = "Ada {pieces.map(piece => piece.text).join("")}"
+  has_lone_grade =
+    pieces.split_where(piece => not piece.is_in_word).any(word => word is [:grade | :lower_grade])
+  text = each("applicant: {name}\nWAEC: Maths C6", "applicant: Ada\n{name}: Maths C6")
+  expect (mistake_in(text) != "none") == has_lone_grade
+}

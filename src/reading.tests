@@ -3,6 +3,7 @@ import random { Rng }
 import ./applicants
 import ./courses
 import ./drawn { Intake }
+import ./grades { Grade }
 import ./statements { Mistake }
 
 fn expect_courses(catalog: courses.Catalog, intake: Intake) {
@@ -175,6 +176,31 @@ test "a file is refused if a mistyped heading runs into its first slip" (seed: u
   colon = one_of(edit rng, ["", " ", ";", ",", ".", "-", "=", "s ", "\u{ff1a}"])
   word = one_of(edit rng, ["applicant", "Applicant", "APPLI\u{200b}CANT"])
   file = "{intake.applicants_file}{before}{word}{colon}Ada Obi NABTEB: {intake.subjects[0]} A1"
+  expect applicants.read(file, courses.read(intake.courses_file)) fails Mistake { .. }
+}
+
+// Wherever it landed, accepting the file could cost the applicant a place.
+test "a file is refused if a misspelled subject's result is typed onto any line" (seed: u64) {
+  intake = drawn.draw(seed)
+  if intake.has_impossible_course() { return }
+  var rng = random.new(seed)
+  subject = one_of(edit rng, intake.subjects) + one_of(edit rng, ["x", "s", "-", " ("])
+  grade = Grade.all[rng.below(9)]
+  result = subject + one_of(edit rng, [" ", "=", "\u{a0}"]) + each(grade.label, grade.name)
+  catalog = courses.read(intake.courses_file)
+  for file in with_each_remark(intake.applicants_file, set_off(edit rng, result)) {
+    expect applicants.read(file, catalog) fails Mistake { .. }
+  }
+}
+
+test "a file is refused if any text at all runs on into a slip after a comma" (
+  seed: u64,
+  mistyped: Text,
+) {
+  intake = drawn.draw(seed)
+  if intake.has_impossible_course() { return }
+  result = intake.subjects[0] + mistyped.replace("\n", " ").replace(":", " ")
+  file = "{intake.applicants_file}{result}, NABTEB: {intake.subjects[0]} A1"
   expect applicants.read(file, courses.read(intake.courses_file)) fails Mistake { .. }
 }
 
