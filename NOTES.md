@@ -21,7 +21,9 @@ None.
 11. No file is accepted if a name breaks one of these rules, which ignore case:
     - No name has a colon.
     - The name of a course, a subject or a list doesn't have `sitting` anywhere in it.
-    - A sitting's name doesn't have `applicant` anywhere in it.
+    - A sitting's name doesn't have `applicant` anywhere in it, or a comma.
+    - An applicant's or a sitting's name doesn't have one of the nine grades as a word, which is a
+      run of letters and digits. Letters include accented ones.
 
 ## Other rules
 - A file with a mistake is refused whole, with the line where the faulty statement begins, and no
@@ -39,8 +41,7 @@ None.
   the first with the fourth comes before the second with the third.
 - Two subjects, lists, courses or applicants can't share a name, nor can two of one applicant's
   sittings, and a sitting can't have a subject twice. Tell namesakes apart by their exam numbers.
-- A course's name is refused if it has words such as `1 at credit`, and an applicant's or a
-  sitting's if it has a subject followed by a grade.
+- A course's name is refused if it has words such as `1 at credit`.
 - An applicant needs at least one sitting, and each file at least one course or applicant.
 - Files are UTF-8. Outside a comment, a mark that changes the direction of text is refused, and so
   is a control character that isn't white space.

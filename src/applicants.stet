@@ -1,8 +1,9 @@
 // Reads the file of applicants and their results. README.md describes its format.
+import unicode
 import ./courses { Catalog }
 import ./grades { Grade, Result, Subject }
 import ./sittings { Sitting }
-import ./statements { Mistake, Section, Statement, key, words_in }
+import ./statements { Mistake, Section, Statement, key }
 
 pub data Applicant { name: Text, sittings: List<Sitting> }
 
@@ -60,19 +61,19 @@ spec fn has_plain_names(applicant: Applicant) -> Bool {
     and every sitting in applicant.sittings { is_sitting_name(sitting.name) }
 }
 
-spec fn is_applicant_name(name: Str) -> Bool { not key(name).has(':') }
+spec fn is_applicant_name(name: Str) -> Bool { not key(name).has(':') and not has_grade(name) }
 
 spec fn is_sitting_name(name: Str) -> Bool {
-  not key(name).contains("applicant") and not name.has(',')
+  not key(name).contains("applicant") and not has_grade(name) and not name.has(',')
 }
 
 fn read_applicant(section: Section, catalog: Catalog) -> Applicant {
   claim if succeeds { is_applicant_of(result, section, catalog) }
   claim if succeeds { has_plain_names(result) }
 
-  if has_result(section.heading.body, catalog) {
+  if has_grade(section.heading.body) {
     fail section.heading.mistake(
-      "the applicant's name has a result in it, which belongs in a sitting on a later line"
+      "take the grade out of the applicant's name, and put any result in a sitting below it"
     )
   }
 
@@ -98,16 +99,7 @@ fn read_sitting(sitting: Statement, catalog: Catalog) -> Sitting {
   claim if succeeds { is_sitting_of(result, sitting, catalog) }
   claim if succeeds { is_sitting_name(result.name) }
 
-  if key(sitting.head).contains("applicant") {
-    fail sitting.mistake(
-      `take "applicant" out of the sitting's name, or give "applicant: NAME" a line of its own`
-    )
-  }
-
-  if has_result(sitting.head, catalog) {
-    fail sitting.mistake("the sitting's name has a result in it, which belongs after the colon")
-  }
-
+  check_sitting_name(sitting)
   var results = List<Result>(), seen = Set<Subject>()
   for item in sitting.items() {
     (name, last_word) = item.cut_last(' ')
@@ -122,11 +114,47 @@ fn read_sitting(sitting: Statement, catalog: Catalog) -> Sitting {
   Sitting { name: sitting.head, results }
 }
 
-// Whether the name has a subject in it, followed by a grade.
-fn has_result(name: Str, catalog: Catalog) -> Bool {
-  words = words_in(name)
-  any at in 1..words.size {
-    Grade.from_label(words[at]) is not none
-      and catalog.subjects.any(subject => words[..at].ends_with(words_in(subject)))
+fn check_sitting_name(sitting: Statement) {
+  claim succeeds == is_sitting_name(sitting.head)
+
+  name = sitting.head
+  if key(name).contains("applicant") {
+    fail sitting.mistake(
+      `take "applicant" out of the sitting's name, or give "applicant: NAME" a line of its own`
+    )
   }
+
+  if has_grade(name) {
+    fail sitting.mistake(
+      "take the grade out of the sitting's name, and put any result after the colon"
+    )
+  }
+
+  if name.has(',') {
+    fail sitting.mistake(
+      "take the comma out of the sitting's name, and put any result after the colon"
+    )
+  }
+}
+
+// Whether one of the name's words is a grade. A word is a run of letters and digits, and a letter
+// includes the accents that follow it, since some, such as Ọ̀, can't be typed as one character.
+fn has_grade(name: Str) -> Bool {
+  var word = "", is_in_letter = false
+  for char in name.chars {
+    is_in_letter = unicode.is_letter(char) or (is_in_letter and is_accent(char))
+    if is_in_letter or unicode.is_digit(char) {
+      word.push_char(char)
+    } else if Grade.from_label(word) is not none {
+      return true
+    } else {
+      word.clear()
+    }
+  }
+
+  Grade.from_label(word) is not none
+}
+
+fn is_accent(char: Char) -> Bool {
+  unicode.category(char) is :nonspacing_mark | :spacing_mark | :enclosing_mark
 }

@@ -70,12 +70,12 @@ test "a name can end with a comma if no line is lost by it" {
 test "a sitting that's typed on the heading's line isn't lost in the applicant's name" {
   name = each("Musa WAEC: Maths C6", "Musa,WAEC:fine art b2,Maths C6", "Musa Maths C6")
   expect mistake_in("applicant: {name}\nNECO: Fine Art B2")
-    == "1: the applicant's name has a result in it, which belongs in a sitting on a later line"
+    == "1: take the grade out of the applicant's name, and put any result in a sitting below it"
 }
 
 test "a result isn't lost in a sitting's name" {
   expect mistake_in("applicant: Musa\nWAEC Maths C6, NECO: Fine Art B2")
-    == "2: the sitting's name has a result in it, which belongs after the colon"
+    == "2: take the grade out of the sitting's name, and put any result after the colon"
 }
 
 test "an applicant isn't taken for a sitting of the one before" {
@@ -90,9 +90,26 @@ test "an applicant's name can't have a colon in it" {
     == "1: take the colon out of the name \"{name}\", or split the line if two have run together"
 }
 
-test "a name can have a subject or a grade in it" {
-  name = each("Musa, Hall B2", "Musa, Fine Art", "Aftermaths C6")
-  sitting = each("Maths resit", "Centre B2")
+test "a name can't have any of the nine grades as a word, even with no subject before it" {
+  grade = each(Grade.all)
+  name = each(
+    "{grade.label}",
+    "Centre {grade.name}",
+    "Musa, Hall {grade.label}",
+    "Aftermaths {grade.label}",
+  )
+  expect mistake_in("applicant: {name}\nWAEC: Maths C6").starts_with("1: take the grade out")
+  expect mistake_in("applicant: Musa\n{name}: Maths C6").starts_with("2: take the grade out")
+}
+
+test "an accent on a grade's digit doesn't hide it" {
+  expect mistake_in("applicant: Musa\nMaths C4\u{301} NECO: Maths C6")
+    .starts_with("2: take the grade out")
+}
+
+test "a name can have a subject in it, or a grade inside a longer word" {
+  name = each("Musa, Fine Art", "Musa (20261234C4)", "Musa C45", "Musa Ade\u{301}C4")
+  sitting = each("Maths resit", "Centre AB2", "Centre C7")
   expect read("applicant: {name}\n{sitting}: Maths C6", catalog())
     == [Applicant { name, sittings: [maths(sitting, :c6)] }]
 }
