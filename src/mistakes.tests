@@ -100,3 +100,16 @@ test "two sittings can't print as four" with scenarios {
   applicants = "applicant: Ada Obi\n  WAEC, 2025: Art C4\n  NECO, 2026: Music C4\n"
   expect_refusal(art_and_music, applicants, "applicants.txt:2", comma_advice)
 }
+
+test "a slip that's struck out with something other than # doesn't count" with scenarios {
+  slip = "{each("//", ";", "--")} NECO 2026 cancelled: Music C4"
+  applicants = "applicant: Ada Obi\n  WAEC 2025: Art C4\n  {slip}\n"
+  advice = "begin the sitting's name with a letter or a digit, or the line with # to leave it out"
+  expect_refusal(art_and_music, applicants, "applicants.txt:3", advice)
+}
+
+test "a line with no name doesn't use up a sitting" with scenarios {
+  applicants = "applicant: Ada Obi\n  WAEC 2026: Art C4\n           : Music C4\n"
+  advice = "give the sitting a name, or put these results in the sitting that they belong to"
+  expect_refusal("{art_and_music}  sittings: 1\n", applicants, "applicants.txt:3", advice)
+}
