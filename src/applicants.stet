@@ -64,7 +64,11 @@ spec fn has_plain_names(applicant: Applicant) -> Bool {
 spec fn is_applicant_name(name: Str) -> Bool { not key(name).has(':') and not has_grade(name) }
 
 spec fn is_sitting_name(name: Str) -> Bool {
-  not key(name).contains("applicant") and not has_grade(name) and not name.has(',')
+  name.char_list().first() is some(first)
+    and (unicode.is_letter(first) or unicode.is_digit(first))
+    and not key(name).contains("applicant")
+    and not has_grade(name)
+    and not name.has(',')
 }
 
 fn read_applicant(section: Section, catalog: Catalog) -> Applicant {

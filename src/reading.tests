@@ -204,6 +204,22 @@ test "a file is refused if any text at all runs on into a slip after a comma" (
   expect applicants.read(file, courses.read(intake.courses_file)) fails Mistake { .. }
 }
 
+// Only # makes a comment, so whoever strikes out a line in another way has to be told.
+test "a file is refused if a line is struck out with other marks, or loses its head" (seed: u64) {
+  intake = drawn.draw(seed)
+  if intake.has_impossible_course() { return }
+  var rng = random.new(seed)
+  marks = `!"$%&'()*+,-./:;<=>?@[\]^_{|}~–—•×✗“＃`.char_list()
+  mark = "{marks[rng.below(marks.size)]}".repeat(rng.between(1, 3)) + one_of(edit rng, ["", " "])
+  struck_out = with_each_line(intake.applicants_file, line => {
+    if line.is_blank() { line } else { mark + line }
+  })
+
+  headless = with_each_line(intake.applicants_file, line => line[line.find(':') else 0..])
+  catalog = courses.read(intake.courses_file)
+  for file in struck_out + headless { expect applicants.read(file, catalog) fails Mistake { .. } }
+}
+
 // Nobody can see these, so nobody could be expected to take them out.
 const invisibles: List<Char> = [
   '\u{ad}', '\u{34f}', '\u{200b}', '\u{200c}', '\u{200d}', '\u{2060}', '\u{fe0f}', '\u{feff}',
