@@ -21,7 +21,8 @@ None.
 11. No file is accepted if a name breaks one of these rules, which ignore case:
     - No name has a colon.
     - The name of a course, a subject or a list doesn't have `sitting` anywhere in it.
-    - A sitting's name doesn't have `applicant` anywhere in it, or a comma.
+    - A sitting's name begins with a letter or a digit, and has no comma, and no `applicant`
+      anywhere in it.
     - An applicant's or a sitting's name doesn't have one of the nine grades as a word, which is a
       run of letters and digits. Letters include accented ones.
 

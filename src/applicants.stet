@@ -122,6 +122,15 @@ fn check_sitting_name(sitting: Statement) {
   claim succeeds == is_sitting_name(sitting.head)
 
   name = sitting.head
+  first = name.char_list().first() else fail sitting.mistake(
+    "give the sitting a name, or put these results in the sitting that they belong to"
+  )
+  if not unicode.is_letter(first) and not unicode.is_digit(first) {
+    fail sitting.mistake(
+      "begin the sitting's name with a letter or a digit, or the line with # to leave it out"
+    )
+  }
+
   if key(name).contains("applicant") {
     fail sitting.mistake(
       `take "applicant" out of the sitting's name, or give "applicant: NAME" a line of its own`

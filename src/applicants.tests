@@ -114,6 +114,12 @@ test "a name can have a subject in it, or a grade inside a longer word" {
     == [Applicant { name, sittings: [maths(sitting, :c6)] }]
 }
 
+test "a sitting's name can begin with any letter or digit" {
+  sitting = each("2026 NECO", "Ọ̀yọ́ GCE", "O\u{323}yo GCE", "ɗaya", "٢٠٢٦")
+  expect read("applicant: Ada\n{sitting}: Maths C6", catalog())
+    == [Applicant { name: "Ada", sittings: [maths(sitting, :c6)] }]
+}
+
 test "an invisible character doesn't bring back a sitting that was commented out" {
   expect read("applicant: Ada\nWAEC: Maths F9\n\u{200b}# withdrawn: Maths A1", catalog())
     == [Applicant { name: "Ada", sittings: [maths("WAEC", :f9)] }]
