@@ -113,3 +113,12 @@ test "a line with no name doesn't use up a sitting" with scenarios {
   advice = "give the sitting a name, or put these results in the sitting that they belong to"
   expect_refusal("{art_and_music}  sittings: 1\n", applicants, "applicants.txt:3", advice)
 }
+
+test "a limit that's set apart from its course isn't given to the course above" with scenarios {
+  (gap, line) = each(("\n", 5), ("\n# The next course is stricter.\n", 6))
+  next = each("course: B\n  2 at credit: Art, Music\n", "")
+  courses = "{subjects}\ncourse: A\n  2 at credit: Art, Music\n{gap}sittings: 1\n{next}"
+  applicants = "applicant: Ada Obi\n  WAEC 2025: Art C4\n  NECO 2026: Music C4\n"
+  advice = `move this limit to just below its "course:" line, or take out any blank line above it`
+  expect_refusal(courses, applicants, "courses.txt:{line}", advice)
+}
