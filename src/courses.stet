@@ -62,6 +62,12 @@ pub fn read(text: Str) -> Catalog {
       }
   }
 
+  // No course takes a limit that looks as if it were meant for the next one.
+  claim if succeeds {
+    statements.sections(statements.read(text), "course") returns sections
+      and every section in sections.named { not has_stray_limit(section, text.lines()) }
+  }
+
   sections = statements.sections(statements.read(text), "course")
   definitions = sections.preamble.filter(statement => not is_limit(statement))
   first = definitions.first()
@@ -184,6 +190,14 @@ spec fn is_limit_in(lines: [Statement], limit: Limit?, inherited: Limit?) -> Boo
   stated.size == 1 and match limit {
     some(most) => word.size == 1 and Int(word[0]) - '0' == most
     none => word == "any"
+  }
+}
+
+// The course's last line is a limit, and a blank line comes between it and the line before.
+spec fn has_stray_limit(section: Section, lines: [Str]) -> Bool {
+  [.., before, last] = ([section.heading] + section.contents) else return false
+  key(last.head) == "sittings" and any at, line in lines {
+    before.last_line < at + 1 < last.line and statements.is_blank(line)
   }
 }
 

@@ -123,6 +123,33 @@ test "a course's own limit replaces the general one, wherever it is among the co
   expect limits_in("{preamble}{each("", "sittings: any\n")}{courses}") == "3 any 1 any"
 }
 
+table Filler | text: Str        | is_blank: Bool {
+  empty      | "\n"             | true
+  spaces     | " \t\u{a0}\r\n"  | true
+  invisible  | "\u{200b}\n"     | true
+  comment    | "  # A remark\n" | false
+  bare_mark  | "#\n"            | false
+}
+
+fn text_of(fillers: [Filler]) -> Text { fillers.map(filler => filler.text).join("") }
+
+test "a limit goes to the course above, unless it's the last line and is set apart" (
+  above: List<Filler>,
+  below: List<Filler>,
+) {
+  // A blank line inside a line that goes on isn't between that line and the limit.
+  before = each("1 at pass: Maths\n", "\n1 at pass: Maths,\n\nPhysics\n")
+  after = each("", "1 at pass: Chemistry\n")
+  (next, limits) = each(("", "1"), ("course: B\n1 at pass: Maths", "1 any"))
+  top = "{preamble}course: A\n{before}{text_of(above)}"
+  text = "{top}Sittings: 1\n{text_of(below)}{after}{next}"
+  if after.is_empty() and above.any(filler => filler.is_blank) {
+    expect mistake_in(text).starts_with("{top.count("\n") + 1}: move this limit")
+  } else {
+    expect limits_in(text) == limits
+  }
+}
+
 test "the general limit can be anywhere before the first course" {
   var lines: List<Text> = ["subjects: A", "list B: A", "list C: B"]
   lines.insert(each(0..=3), "sittings: 2")

@@ -184,6 +184,8 @@ pub fn words_in(name: Str) -> List<Text> {
   key(name).split_in(ascii_set(" ,;:")).filter(word => not word.is_empty()).map(word => "{word}")
 }
 
+pub fn is_blank(line: Str) -> Bool { tidied(line).is_empty() }
+
 fn tidied(text: Str) -> Text { single_spaced(without_invisibles(text)) }
 
 // Drops characters such as a zero-width space or a soft hyphen. A mark that changes the direction
