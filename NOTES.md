@@ -25,6 +25,8 @@ None.
       anywhere in it.
     - An applicant's or a sitting's name doesn't have one of the nine grades as a word, which is a
       run of letters and digits. Letters include accented ones.
+12. No file is accepted if a course's last line is `sittings:`, and a blank line comes anywhere
+    between it and the course's line before. A comment is neither blank nor one of those lines.
 
 ## Other rules
 - A file with a mistake is refused whole, with the line where the faulty statement begins, and no

@@ -86,6 +86,8 @@ pub fn read(text: Str) -> Catalog {
   general = read_limit(sections.preamble, none)
   if sections.named.is_empty() { fail first.mistake(`no "course:" follows the subjects`) }
   catalog.courses = sections.named.map(section => catalog.read_course(section, general))
+  lines = text.lines()
+  for section in sections.named { refuse_stray_limit(section, lines) }
   catalog
 }
 
@@ -391,6 +393,20 @@ fn read_limit(lines: [Statement], inherited: Limit?) -> Limit? {
   }
 
   limit
+}
+
+// A limit that's set apart at the end of a course may have been meant for the next one.
+fn refuse_stray_limit(section: Section, lines: [Str]) {
+  claim fails == has_stray_limit(section, lines)
+
+  last = section.contents.last() else return
+  before = section.contents.get(section.contents.size - 2) else section.heading
+  if is_limit(last)
+      and lines[before.last_line..last.line - 1].any(line => statements.is_blank(line)) {
+    fail last.mistake(
+      `move this limit to just below its "course:" line, or take out any blank line above it`
+    )
+  }
 }
 
 // A course that would reject an applicant with an A1 in everything has surely been mistyped.

@@ -115,13 +115,13 @@ fn Writer.course(
     room -= count
   }
 
-  if is_limit_due { limit = @limit() }
+  if is_limit_due { limit = @limit(can_follow_blank: false) }
   DrawnCourse { name, lines, limit }
 }
 
-fn Writer.limit(edit self) -> Int? {
+fn Writer.limit(edit self, can_follow_blank: Bool = true) -> Int? {
   word = @one_of(["1", "1", "2", "2", "3", "any"])
-  @statement(@any_case("sittings"), [@any_case(word)])
+  @statement(@any_case("sittings"), [@any_case(word)], can_follow_blank)
   word.to_int()
 }
 
@@ -156,7 +156,7 @@ fn Writer.applicant(edit self, name: Str, subjects: [Text]) -> DrawnApplicant {
 }
 
 // Writes a statement with untidy spacing, and sometimes on several lines.
-fn Writer.statement(edit self, head: Str, items: [Text]) {
+fn Writer.statement(edit self, head: Str, items: [Text], can_follow_blank: Bool = true) {
   var text = "{head}{@one_of([":", ": ", " : "])}"
   for at, item in items {
     if at > 0 {
@@ -166,7 +166,9 @@ fn Writer.statement(edit self, head: Str, items: [Text]) {
     text.add(item.replace(" ", @one_of([" ", " ", "  ", "\t", "\u{a0}"])))
   }
 
-  @text.add(@one_of(["", "  ", "\t", "\n", "  # course: Old\n"]) + text + @one_of(["\n", " \r\n"]))
+  blank = if can_follow_blank { "\n" } else { "" }
+  @text.add(@one_of(["", "  ", "\t", blank, "  # course: Old\n"]))
+  @text.add(text + @one_of(["\n", " \r\n"]))
 }
 
 fn Writer.any_case(edit self, text: Str) -> Text {
