@@ -122,3 +122,59 @@ test "a limit that's set apart from its course isn't given to the course above" 
   advice = `move this limit to just below its "course:" line, or take out any blank line above it`
   expect_refusal(courses, applicants, "courses.txt:{line}", advice)
 }
+
+test "names and limits that only come near a mistake are accepted" with scenarios {
+  courses = """
+    {subjects}
+
+    course: ND Art (Part-time), Yaba
+      2 at credit: Art, Music
+      # As the brochure says.
+      sittings: 1
+
+    course: ND Music, Group B2
+
+      sittings: 2
+
+      2 at credit: Art, Music
+    """
+  applicants = """
+    applicant: Obi, Ada (20261234C4)
+      WAEC May/June 2025: Art C4
+      2026 NECO (resit): Music C4
+    applicant: Ọláolúwa Adé
+      Ọ̀yọ́ GCE 2026: Art B3, Music C6
+    """
+  reason =
+    "fails test 1 (needs 2, has 1) using WAEC May/June 2025; needs more sittings than the 1 allowed"
+  stdout = """
+    ND Art (Part-time), Yaba: 1 of 2 passed
+      Ọláolúwa Adé (1 sitting)
+      Rejected:
+        Obi, Ada (20261234C4): {reason}
+
+    ND Music, Group B2: 2 of 2 passed
+      Ọláolúwa Adé (1 sitting)
+      Obi, Ada (20261234C4) (2 sittings)
+
+    """
+  expect_shortlist(courses, applicants, CommandResult { stdout })
+}
+
+test "each rule is only for its own kinds of name" with scenarios {
+  courses = """
+    subjects: Applicant Care, (Paper B2)
+    list Applicants' B2: Applicant Care, (Paper B2)
+
+    sittings: 1
+
+    course: (For applicants), B2
+      2 at credit: Applicants' B2
+    """
+  applicants = """
+    applicant: 'Dayo Sitting, late applicant
+      First sitting: Applicant Care C4, (Paper B2) C4
+    """
+  stdout = "(For applicants), B2: 1 of 1 passed\n  'Dayo Sitting, late applicant (1 sitting)\n"
+  expect_shortlist(courses, applicants, CommandResult { stdout })
+}
