@@ -28,6 +28,9 @@ None.
 12. No file is accepted if a course's last line is `sittings:`, and a blank line comes anywhere
     between it and the course's line before. A comment is neither blank nor one of those lines.
 
+Rules 7 and 8 take each line as it's typed. The owner accepts that no rule catches every mistake,
+and README.md lists those that can still go unnoticed.
+
 ## Other rules
 - A file with a mistake is refused whole, with the line where the faulty statement begins, and no
   checklist or verdict is printed.
@@ -42,9 +45,7 @@ None.
   does, though the course may allow fewer.
 - Choices of sittings are ordered by their first sitting, then their second, then their third. So
   the first with the fourth comes before the second with the third.
-- Two subjects, lists, courses or applicants can't share a name, nor can two of one applicant's
-  sittings, and a sitting can't have a subject twice. Tell namesakes apart by their exam numbers.
-- A course's name is refused if it has words such as `1 at credit`.
+- A sitting can't have a subject twice.
 - An applicant needs at least one sitting, and each file at least one course or applicant.
 - Files are UTF-8. Outside a comment, a mark that changes the direction of text is refused, and so
   is a control character that isn't white space.

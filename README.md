@@ -63,25 +63,65 @@ Each sitting has a name of your choice, and its results.
       WAEC 2025: English C5, Mathematics E8, Biology C4, Chemistry D7
       NECO 2026: Mathematics C6, Biology B3, Economics C5
 
-In both files, a line that ends with a comma goes on to the next, a line that begins with `#` is a
-comment, and case and extra spaces don't matter in names. The name of a course or an applicant has
-to be on one line, with nothing after it.
+In both files, a line that ends with a comma goes on to the next, and a line that begins with `#` is
+a comment. No other mark makes one.
 
-Give each subject just one name. If `Maths` and `Mathematics` are both under `subjects:`, they're
-two subjects: one doesn't meet a requirement for the other, and `any subject` counts both. Anything
-under `subjects:` is a subject, even a remark or a line that was typed onto the end of the list. The
-one exception is a limit, as in `subjects: Art, Music, sittings: 2`, which is refused.
+## Rules for names
 
-**Take care not to lose a heading.** If an `applicant:` line is deleted or commented out, its
-sittings go to the applicant above, who may pass on them. Sittings carry no candidate number, so
-that's only noticed if two have the same name. In the same way, a lost `course:` line gives its
-lines to the course above.
+These rules stop a limit, a result or a whole line from being lost in a name. A file that breaks one
+is refused, even if the name is harmless, as `HND Science: Chemistry` and `Centre B2` are.
+
+| The name of | can't have |
+|-|-|
+| a subject or a list | a colon, a comma, or `sitting` anywhere in it |
+| a course | a colon, `sitting` anywhere in it, or words such as `1 at credit` |
+| an applicant | a colon, or a grade as a word |
+| a sitting | a colon, a comma, a grade as a word, or `applicant` anywhere in it |
+
+- A sitting's name has to begin with a letter or a digit.
+- A grade is one of the nine from A1 to F9, and a word is a run of letters and digits. So `(C4)` has
+  a grade as a word, and `20261234C4` doesn't. Letters include accented ones, such as `Ọ`.
+- Case and extra spaces don't matter, either in these rules or in telling names apart.
+- No name can be empty. A course's or an applicant's has to be on one line, with nothing after it.
+- Two subjects or lists can't share a name, or be called `any subject`. Nor can two courses, two
+  applicants or two of one applicant's sittings share one. Tell namesakes apart by exam number.
+
+A comma under `subjects:` isn't refused, but starts the next subject. So leave it out of a name such
+as `Radio, Television and Electronics Works`.
+
+## What can still go unnoticed
+
+No rule catches every mistake. Each of these is accepted, and can change a verdict.
+
+- **A lost heading.** If an `applicant:` line is deleted or commented out, its sittings go to the
+  applicant above, who may pass on them. Sittings carry no candidate number, so that's only noticed
+  if two have the same name. In the same way, a lost `course:` line gives its lines to the course
+  above. Joining two files can do this, if the first ends with a comment and no line break.
+- **A misspelled heading that runs into a slip,** as in `aplicant Musa NECO 2026: Music C4`. That's
+  a sitting of the applicant above.
+- **A line that's typed into a name without its colon,** as in `course: ND Art 1 at credits English`
+  or `applicant: Ada Obi applicant Musa Bello`. Anything under `subjects:` that keeps the rules for
+  names is a subject, even a remark.
+- **A limit in a name that doesn't say `sitting`,** as in `ND Art (2 attempts)` or `sitings 2`.
+- **A result in a name, if its grade is mistyped too,** as in `Music C7 NECO 2026: English C4` or
+  `WAEC 2026 (MusicC4):`.
+- **A slip that's struck out in words,** as in `CANCELLED NECO 2026: Music C4`. It still counts.
+- **A limit just above a later `course:` line, with no blank line before it.** It goes to the course
+  above.
+- **One subject under two names.** If `Maths` and `Mathematics` are both under `subjects:`, one
+  doesn't meet a requirement for the other, and `any subject` counts both.
+- **A wrong value that's well formed,** such as `C6` for `C4`, a line that's missing or begins with
+  a stray `#`, or a file that's cut short.
 
 ## Limiting the sittings
 
 For "at not more than two sittings", write `sittings: 2` in the courses file. The limit can be 1, 2,
 3 or `any`. Before the first course, it applies to every course. Anywhere among a course's lines, it
 applies to that course, and replaces the general one. With neither, there's no limit.
+
+A limit that's a course's last line is refused if there's a blank line anywhere between it and the
+course's line before, since it may have been meant for the next course. That goes for the file's
+last course too. A comment counts neither as a blank line nor as one of the course's lines.
 
 An applicant passes a limited course if some choice of at most that many sittings fills its places.
 Within a choice, a subject counts once, at its best grade in those sittings. Each course chooses for
@@ -142,10 +182,13 @@ tested, even for the clerk's checklist, apart from what's under "Wording an expl
   result on it, and no others. Each item on a slip is a subject from the courses file and one of the
   nine grades.
 - Somebody could enter each course.
+- No name has a colon. No course, subject or list has `sitting` in its name. A sitting's name begins
+  with a letter or a digit, and has no comma and no `applicant`.
+- No grade was found as a word in an applicant's or a sitting's name. Finding one is only tested.
+- No course ends with a limit that has a blank line between it and the course's line before.
 
-These rules take each line as it's typed. A limit, a requirement or a result that's typed into a name
-should be refused, but that's only tested, and some are missed. `course: ND Art (sittings: 2)` is
-read as just a name, and sets no limit. REVIEWS.md has the other known cases.
+These rules take each line as it's typed, so they don't catch the mistakes under "What can still go
+unnoticed".
 
 **Judging.** For every requirement and applicant:
 
@@ -191,20 +234,22 @@ read as just a name, and sets no limit. REVIEWS.md has the other known cases.
   it counts just those, and otherwise all of them.
 
 src/checklist.stet and src/sittings.stet have the main claims, and src/hall.stet has the proof of
-Hall's theorem. The claims about reading are on `read` in src/statements.stet, src/courses.stet and
-src/applicants.stet. Reading, wording, shortlists and reasons are proved right whenever they give an
-answer, but aren't proved never to crash.
+Hall's theorem. The claims about reading are on `Catalog`, and on `read` in src/statements.stet,
+src/courses.stet and src/applicants.stet. Reading, wording, shortlists and reasons are proved right
+whenever they give an answer, but aren't proved never to crash.
 
 ## What's only tested
 
 - That a well-formed file is accepted. One test draws files that use every form above, and checks
-  that they're read as they were meant.
-- The wording of each refusal, and refusing these: a repeated name, a list that names itself, a line
-  with no colon that doesn't follow a comma, a control character, an unusual line break, and a
-  requirement, a limit or a result that was typed as part of a name. Tests on the drawn files take
-  the colon out of each line, misspell its last word, or join it to the next line.
-- Decoding UTF-8, tidying a line's white space and invisible characters, and deciding that two
-  spellings are the same name. The proofs about reading take these as they are.
+  that they're read as they were meant. Others draw names with a grade inside or outside a word, and
+  blank lines and comments around a limit, and check just which are refused.
+- The wording and the line number of each refusal, and refusing these: an empty or repeated name, a
+  comma in a list's name, a list that names itself, a line with no colon that doesn't follow a
+  comma, a control character, an unusual line break, and words such as `1 at credit` in a course's
+  name. Tests on the drawn files take the colon or the head out of each line, misspell its last
+  word, join it to the next line, strike it out, or type a limit, a result or another line onto it.
+- Decoding UTF-8, tidying a line's white space and invisible characters, ignoring case, and deciding
+  that two spellings are the same name. The proofs about reading take these as they are.
 - The rest of the printed pages: the checklist, the shortlist, the list under a failed test, and the
   `Grades`, `Using`, `Filled by`, `Counted` and `Grade too low` lines. Also opening the files,
   `--course`, and putting each verdict under the right applicant. One test plays a clerk who has
