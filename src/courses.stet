@@ -404,7 +404,7 @@ fn refuse_stray_limit(section: Section, lines: [Str]) {
   if is_limit(last)
       and lines[before.last_line..last.line - 1].any(line => statements.is_blank(line)) {
     fail last.mistake(
-      `move this limit to just below its "course:" line, or take out any blank line above it`
+      `move this limit to just below the "course:" line that it's for: a blank line sets it apart`
     )
   }
 }

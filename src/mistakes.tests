@@ -119,7 +119,8 @@ test "a limit that's set apart from its course isn't given to the course above" 
   next = each("course: B\n  2 at credit: Art, Music\n", "")
   courses = "{subjects}\ncourse: A\n  2 at credit: Art, Music\n{gap}sittings: 1\n{next}"
   applicants = "applicant: Ada Obi\n  WAEC 2025: Art C4\n  NECO 2026: Music C4\n"
-  advice = `move this limit to just below its "course:" line, or take out any blank line above it`
+  advice =
+    `move this limit to just below the "course:" line that it's for: a blank line sets it apart`
   expect_refusal(courses, applicants, "courses.txt:{line}", advice)
 }
 
