@@ -1,7 +1,8 @@
 // Reads the file of subjects, named lists and courses. README.md describes its format.
-import ./grades { Grade, Subject }
+import ./grades { Grade, Subject, minimum_named }
 import ./hall
 import ./matching
+import ./name_rules { is_subject_list_or_course_key }
 import ./requirement { Place, Requirement, can_fill, max_places }
 import ./sittings { Limit }
 import ./statements { Mistake, Section, Statement, key }
@@ -21,12 +22,8 @@ pub type Catalog {
   }
 
   // No subject, list or course has a name that could hide a limit or another line.
-  claim every name_key, _ in @meanings { is_just_a_name(name_key) }
-  claim every course in @courses { is_just_a_name(key(course.name)) }
-
-spec fn is_just_a_name(name_key: Str) -> Bool {
-  not name_key.contains("sitting") and not name_key.has(':')
-}
+  claim every name_key, _ in @meanings { is_subject_list_or_course_key(name_key) }
+  claim every course in @courses { is_subject_list_or_course_key(key(course.name)) }
 
 type Meanings = Map<Text, Meaning>  // by the key of each name
 type Meaning = subject(Subject) | list(List<Subject>)
@@ -232,36 +229,15 @@ fn Catalog.add_list(edit self, statement: Statement, earlier: ProofOnly<List<Sta
   proved require are_defined_by(@subjects, @meanings, earlier)
   claim if succeeds { are_defined_by(@subjects, @meanings, earlier + [statement]) }
 
-  (word, rest) = statement.head.cut(' ')
-  if key(word) == "list" and rest is some(name) and not name.has(',') {
-    listed = @members(statement)
-    define(edit @meanings, statement, name, :list(listed))
-  } else {
-    fail statement.mistake(`expected "list NAME:" or "course:"`)
-  }
+  name = name_rules.list_name(statement)
+  listed = @members(statement)
+  define(edit @meanings, statement, name, :list(listed))
 }
 
 fn define(edit meanings: Meanings, statement: Statement, name: Str, take meaning: Meaning) {
-  check_name(statement, name)
   name_key = key(name)
-  if meanings.has(name_key) {
-    fail statement.mistake("\"{name}\" is already the name of a subject or a list")
-  }
-
+  name_rules.check_subject_or_list(statement, name, is_taken: meanings.has(name_key))
   meanings[name_key] = meaning
-}
-
-// Refuses the name of a subject, a list or a course, if something could be lost in it.
-fn check_name(statement: Statement, name: Str) {
-  claim succeeds == is_just_a_name(key(name))
-
-  if key(name).contains("sitting") {
-    fail statement.mistake(
-      "take \"sitting\" out of the name \"{name}\", and give any limit a line of its own"
-    )
-  }
-
-  statement.refuse_colon_in(name)
 }
 
 // Returns the subjects that a statement names, directly or through lists, each of them once.
@@ -292,14 +268,10 @@ fn Catalog.members(self, statement: Statement) -> List<Subject> {
 fn Catalog.read_course(self, section: Section, general: Limit?) -> Course {
   claim if succeeds { is_course_of(result, section, @meanings, @subjects.size) }
   claim if succeeds { is_limit_in(section.contents, result.limit, general) }
-  claim if succeeds { is_just_a_name(key(result.name)) }
+  claim if succeeds { is_subject_list_or_course_key(key(result.name)) }
 
   heading = section.heading
-  if has_requirement(heading.body) {
-    fail heading.mistake("the course's name has a requirement in it, which needs a line of its own")
-  }
-
-  check_name(heading, heading.body)
+  name_rules.check_course(heading)
   limit = read_limit(section.contents, general)
   lines = section.contents.filter(statement => not is_limit(statement))
   if lines.is_empty() { fail heading.mistake("this course asks for no subjects") }
@@ -352,24 +324,6 @@ fn read_count_and_grade(statement: Statement) -> (Int, Grade) {
   minimum = minimum_named(word)
     else fail statement.mistake("expected credit, pass or a grade from A1 to F9 after \"at\"")
   (count, minimum)
-}
-
-fn minimum_named(word: Str) -> Grade? {
-  match word {
-    "credit" => :c6
-    "pass" => :e8
-    else => Grade.from_label(word)
-  }
-}
-
-// Whether the name has words such as "2 at credit" in it, even with no space before the number.
-fn has_requirement(name: Str) -> Bool {
-  words = statements.words_in(name)
-  any at in 2..words.size {
-    words[at - 2].bytes.last() is some('0'..='9')
-      and words[at - 1] == "at"
-      and minimum_named(words[at]) is not none
-  }
 }
 
 fn is_limit(statement: Statement) -> Bool { key(statement.head) == "sittings" }

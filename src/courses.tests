@@ -88,6 +88,17 @@ test "a course's name can have a subject or a number in it" {
   expect read("{preamble}course: {name}\n1 at credit: Physics").courses[0].name == name
 }
 
+// A bracket ends a word where grades are looked for, but not where requirements are.
+test "a requirement in a course's name is found only if a space, or one of , ; : ends it" {
+  text =
+    "subjects: Art, Music, English\ncourse: ND Art 1 at credit English\n  2 at credit: Art, Music\n"
+  message = "the course's name has a requirement in it, which needs a line of its own"
+  expect mistake_in(text) == "2: {message}"
+  expect mistake_in("{preamble}course: X (1 at credit{each(" ", ",", ";", ":")})") == "3: {message}"
+  name = each("ND Art (1 at credit)", "ND Art 1 at credit.")
+  expect read("{preamble}course: {name}\n1 at credit: Physics").courses[0].name == name
+}
+
 test "a course's or a subject's name can't have a colon in it" {
   name = each("HND Science: Chemistry", "ND 2 at Yaba: Maths", "ND Art course: HND Art")
   advice = "take the colon out of the name \"{name}\", or split the line if two have run together"

@@ -28,6 +28,15 @@ pub fn Grade.from_label(label: Str) -> Grade? {
   Grade.from_name(label.lower_ascii())
 }
 
+// Reads the grade that a line such as "2 at credit" asks for, from a word in lower case.
+pub fn minimum_named(word: Str) -> Grade? {
+  match word {
+    "credit" => :c6
+    "pass" => :e8
+    else => Grade.from_label(word)
+  }
+}
+
 // Subjects are numbered from 0. A list of grades has an item for each subject, which is none where
 // an applicant has no result, or where a place or a test doesn't accept the subject.
 pub type Subject = Size

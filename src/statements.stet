@@ -153,17 +153,6 @@ pub spec fn are_sections_of(sections: Sections, statements: [Statement], keyword
 
 pub fn Statement.mistake(self, message: Str) -> Mistake { Mistake { line: @line, message } }
 
-// Only the first colon on a line ends a head, so one in a name may be a second line's.
-pub fn Statement.refuse_colon_in(self, name: Str) {
-  claim fails == key(name).has(':')
-
-  if key(name).has(':') {
-    fail @mistake(
-      "take the colon out of the name \"{name}\", or split the line if two have run together"
-    )
-  }
-}
-
 // Splits the body at its commas.
 pub fn Statement.items(self) -> List<Str> {
   claim if succeeds { result == @body.parts(',').map(part => part.trim()) }
@@ -178,11 +167,6 @@ pub fn Statement.items(self) -> List<Str> {
 
 // Names that differ only in case, spacing or invisible characters have the same key.
 pub fn key(name: Str) -> Text { unicode.name_key(tidied(name)) }
-
-// Splits a name's key into words, to look for a line that was typed as part of the name.
-pub fn words_in(name: Str) -> List<Text> {
-  key(name).split_in(ascii_set(" ,;:")).filter(word => not word.is_empty()).map(word => "{word}")
-}
 
 pub fn is_blank(line: Str) -> Bool { tidied(line).is_empty() }
 
