@@ -2,15 +2,16 @@
 import ./courses { Catalog }
 import ./grades { Grade, Result, Subject }
 import ./name_rules { is_applicant_name, is_sitting_name }
+import ./sections { Section, sections_of }
 import ./sittings { Sitting }
-import ./statements { Mistake, Section, Statement, key }
+import ./statements { Mistake, Statement, key }
 
 pub data Applicant { name: Text, sittings: List<Sitting> }
 
 pub fn read(text: Str, catalog: Catalog) -> List<Applicant> {
   // Each section of the file gives one applicant, and no statement is outside those sections.
   claim if succeeds {
-    statements.sections(statements.read(text), "applicant") returns sections
+    sections_of(statements.read(text), "applicant") returns sections
       and sections.preamble.is_empty()
       and result.size == sections.named.size
       and every at, section in sections.named { is_applicant_of(result[at], section, catalog) }
@@ -24,7 +25,7 @@ pub fn read(text: Str, catalog: Catalog) -> List<Applicant> {
     }
   }
 
-  sections = statements.sections(statements.read(text), "applicant")
+  sections = sections_of(statements.read(text), "applicant")
   if sections.preamble.first() is some(stray) {
     fail stray.mistake(`the file must begin with "applicant:"`)
   }

@@ -4,8 +4,9 @@ import ./hall
 import ./matching
 import ./name_rules { is_subject_list_or_course_key }
 import ./requirement { Place, Requirement, can_fill, max_places }
+import ./sections { Section, sections_of }
 import ./sittings { Limit }
-import ./statements { Mistake, Section, Statement, key }
+import ./statements { Mistake, Statement, key }
 
 // A subject's number is its position in `subjects`.
 pub type Catalog {
@@ -35,13 +36,13 @@ pub data Course { name: Text, requirement: Requirement, sources: List<Statement>
 pub fn read(text: Str) -> Catalog {
   // The subjects and the lists are the ones that the top of the file gives.
   claim if succeeds {
-    statements.sections(statements.read(text), "course") returns sections
+    sections_of(statements.read(text), "course") returns sections
       and are_defined_by(result.subjects, result.meanings, without_limits(sections.preamble))
   }
 
   // Each section of the file gives one course, whose places are the ones that its lines ask for.
   claim if succeeds {
-    statements.sections(statements.read(text), "course") returns sections
+    sections_of(statements.read(text), "course") returns sections
       and result.courses.size == sections.named.size
       and every at, section in sections.named {
         is_course_of(result.courses[at], section, result.meanings, result.subjects.size)
@@ -50,7 +51,7 @@ pub fn read(text: Str) -> Catalog {
 
   // A course has its own limit on sittings, or else the general one, or else none.
   claim if succeeds {
-    statements.sections(statements.read(text), "course") returns sections
+    sections_of(statements.read(text), "course") returns sections
       and result.courses.size == sections.named.size
       and any general: Limit? {
         is_limit_in(sections.preamble, general, none) and every at, section in sections.named {
@@ -61,11 +62,11 @@ pub fn read(text: Str) -> Catalog {
 
   // No course takes a limit that looks as if it were meant for the next one.
   claim if succeeds {
-    statements.sections(statements.read(text), "course") returns sections
+    sections_of(statements.read(text), "course") returns sections
       and every section in sections.named { not has_stray_limit(section, text.lines()) }
   }
 
-  sections = statements.sections(statements.read(text), "course")
+  sections = sections_of(statements.read(text), "course")
   definitions = sections.preamble.filter(statement => not is_limit(statement))
   first = definitions.first()
     else fail Mistake { line: 1, message: `the file must begin with "subjects:"` }

@@ -13,7 +13,7 @@ pub fn list_name(statement: Statement) -> Str {
   fail statement.mistake(`expected "list NAME:" or "course:"`)
 }
 
-// A subject's name can't have a comma either, since one would start the next subject.
+// A subject's name is one of a statement's items, so it's never empty and has no comma.
 pub fn check_subject_or_list(statement: Statement, name: Str, is_taken: Bool) {
   claim succeeds == (is_subject_list_or_course_key(key(name)) and not is_taken)
 
@@ -21,6 +21,22 @@ pub fn check_subject_or_list(statement: Statement, name: Str, is_taken: Bool) {
   refuse_colon_in(statement, name)
   if is_taken {
     fail statement.mistake("\"{name}\" is already the name of a subject or a list")
+  }
+}
+
+// The rules that courses and applicants share. Every heading in a file is checked for these before
+// any of them gets to `check_course` or `check_applicant`.
+pub fn check_heading(heading: Statement, keyword: Str, is_taken: Bool) {
+  // A name can be almost anything, so nothing else would notice a line that had lost its colon.
+  if heading.last_line != heading.line {
+    fail heading.mistake(
+      "the {keyword}'s name must be on one line, or line {heading.last_line} needs a colon"
+    )
+  }
+
+  if heading.body.is_empty() { fail heading.mistake("the {keyword} needs a name") }
+  if is_taken {
+    fail heading.mistake("an earlier {keyword} is also called \"{heading.body}\"")
   }
 }
 

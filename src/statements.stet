@@ -102,55 +102,6 @@ fn is_line_break(char: Char) -> Bool {
   char is '\r' | '\u{b}' | '\u{c}' | '\u{85}' | '\u{2028}' | '\u{2029}'
 }
 
-pub data Sections { preamble: List<Statement> = [], named: List<Section> = [] }
-
-// The body of a section's heading is its name.
-pub data Section { heading: Statement, contents: List<Statement> }
-
-// Starts a section at each statement whose head is `keyword`. No two may have the same name.
-pub fn sections(take statements: List<Statement>, keyword: Str) -> Sections {
-  // No statement is lost, repeated or moved, and the sections start at just the headings.
-  claim if succeeds { are_sections_of(result, old statements, keyword) }
-
-  var sections = Sections {}, names = Set<Text>()
-  for at, statement in take statements {
-    invariant are_sections_of(sections, (old statements)[..at], keyword)
-
-    if key(statement.head) == keyword {
-      // A name can be anything, so nothing else would notice a line that had lost its colon.
-      if statement.last_line != statement.line {
-        fail statement.mistake(
-          "the {keyword}'s name must be on one line, or line {statement.last_line} needs a colon"
-        )
-      }
-
-      if statement.body.is_empty() { fail statement.mistake("the {keyword} needs a name") }
-      if not names.add(key(statement.body)) {
-        fail statement.mistake("an earlier {keyword} is also called \"{statement.body}\"")
-      }
-
-      sections.named.push(Section { heading: statement, contents: [] })
-    } else if edit sections.named.last() is some(section) {
-      section.contents.push(statement)
-    } else {
-      sections.preamble.push(statement)
-    }
-  }
-
-  sections
-}
-
-pub spec fn are_sections_of(sections: Sections, statements: [Statement], keyword: Str) -> Bool {
-  sections.preamble + sections.named.flat_map(section => [section.heading] + section.contents)
-      == statements
-    and (every statement in sections.preamble { key(statement.head) != keyword })
-    and every section in sections.named {
-      key(section.heading.head) == keyword
-        and section.heading.last_line == section.heading.line
-        and every statement in section.contents { key(statement.head) != keyword }
-    }
-}
-
 pub fn Statement.mistake(self, message: Str) -> Mistake { Mistake { line: @line, message } }
 
 // Splits the body at its commas.
