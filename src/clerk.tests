@@ -1,12 +1,12 @@
 // Plays a clerk who has only the printed checklists, and who checks every line that `explain` and
 // `shortlist` print against them. The proofs stop short of the printed pages, so this covers their
 // wording.
-import server/scenarios { run_command }
+import server/scenarios { CommandResult }
 import ./checklist
 import ./counting { Test }
 import ./drawn { DrawnApplicant, DrawnCourse }
 import ./grades { Grade, best_grades }
-import ./main as program
+import ./helpers { run_entry }
 import ./model { model_admits, model_choice, model_choices, model_grades }
 import ./requirement { Requirement }
 
@@ -223,8 +223,12 @@ fn reason_of(course: DrawnCourse, boxes: [Test], applicant: DrawnApplicant, slip
   "{failure} using {names}; needs more sittings than the {limit} allowed"
 }
 
+fn run_on(intake: drawn.Intake, command: Str) -> CommandResult {
+  run_entry(command, intake.courses_file, intake.applicants_file)
+}
+
 fn expect_pages(intake: drawn.Intake, selection: Str, courses: [DrawnCourse]) {
-  var checklists = Page(run_command("checklist courses {selection}").stdout)
+  var checklists = Page(run_on(intake, "checklist courses {selection}").stdout)
   var all_boxes = List<List<Test>>()
   for course in courses {
     boxes = checklists.checklist(course, intake.subjects)
@@ -234,7 +238,7 @@ fn expect_pages(intake: drawn.Intake, selection: Str, courses: [DrawnCourse]) {
     all_boxes.push(boxes)
   }
 
-  var explained = Page(run_command("explain courses applicants {selection}").stdout)
+  var explained = Page(run_on(intake, "explain courses applicants {selection}").stdout)
   var passed = List.filled(courses.size, List<Text>())
   var rejected: List<Text> = List.filled(courses.size, "")
   for applicant in intake.applicants {
@@ -253,26 +257,23 @@ fn expect_pages(intake: drawn.Intake, selection: Str, courses: [DrawnCourse]) {
   expect checklists.lines.is_empty() and explained.lines.is_empty()
   shortlists =
     List.filled_by(courses.size, c => shortlist_of(courses[c], passed[c], intake.applicants.size))
-  expect run_command("shortlist courses applicants {selection}").stdout == shortlists.join("\n")
-  expect run_command("shortlist courses applicants {selection} --reasons").stdout
+  expect run_on(intake, "shortlist courses applicants {selection}").stdout == shortlists.join("\n")
+  expect run_on(intake, "shortlist courses applicants {selection} --reasons").stdout
     == List.filled_by(courses.size, c => shortlists[c] + rejected[c]).join("\n")
 }
 
 test "the printed checklist, explanation and shortlist all agree with the model" (seed: u64)
     with scenarios {
   intake = drawn.draw(seed)
-  files = [("courses", intake.courses_file.bytes), ("applicants", intake.applicants_file.bytes)]
-  scenarios.run(program.main, autostart: false, files: files, () => {
-    if intake.has_impossible_course() {
-      refusal = run_command("checklist courses")
-      expect refusal.exit_code == 2 and refusal.stderr.contains("nobody could enter")
-      return
-    }
+  if intake.has_impossible_course() {
+    refusal = run_on(intake, "checklist courses")
+    expect refusal.exit_code == 2 and refusal.stderr.contains("nobody could enter")
+    return
+  }
 
-    expect_pages(intake, "", intake.courses)
-    last = intake.courses[intake.courses.size - 1]
-    expect_pages(intake, "--course '{last.name}'", [last])
-  })
+  expect_pages(intake, "", intake.courses)
+  last = intake.courses[intake.courses.size - 1]
+  expect_pages(intake, "--course '{last.name}'", [last])
 }
 
 test "the drawn files have plenty of passes, rejections and impossible courses" {

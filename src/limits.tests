@@ -1,6 +1,8 @@
 // Runs the real main on courses that limit the number of sittings.
-import server/scenarios { CommandResult, run_command }
-import ./main as program
+import server/scenarios
+import ./helpers { printed, refusal, run_entry }
+
+const subjects = "subjects: English, Mathematics, Physics, Chemistry, Biology"
 
 // Needs all three sittings for a science course.
 const tolu = """
@@ -10,18 +12,9 @@ const tolu = """
     GCE 2026: Chemistry C4
   """
 
-// The first of `courses` is line 2, after the subjects.
-fn expect_run(command: Str, courses: Str, applicants: Str, expected: CommandResult) {
-  subjects = "subjects: English, Mathematics, Physics, Chemistry, Biology\n"
-  courses_file = subjects + courses
-  files = [("courses", courses_file.bytes), ("applicants", applicants.bytes)]
-  scenarios.run(program.main, autostart: false, files: files, () => {
-    expect run_command(command) == expected
-  })
-}
-
 test "only a limited course's checklist says how many sittings are allowed" with scenarios {
   courses = """
+    {subjects}
     sittings: 2
 
     course: ND Arts
@@ -64,17 +57,18 @@ test "only a limited course's checklist says how many sittings are allowed" with
           E8 or better: English
 
     """
-  expect_run("checklist courses", courses, "", CommandResult { stdout })
+  expect run_entry("checklist courses", courses) == printed(stdout)
 }
 
 test "a limit of no sittings is refused" with scenarios {
-  courses = "course: ND Arts\n  1 at credit: English\n  sittings: 0\n"
-  stderr = "entry: courses:4: expected 1, 2, 3 or any after \"sittings:\"\n"
-  expect_run("checklist courses", courses, "", CommandResult { exit_code: 2, stderr })
+  courses = "{subjects}\ncourse: ND Arts\n  1 at credit: English\n  sittings: 0\n"
+  expect run_entry("checklist courses", courses)
+    == refusal("courses:4: expected 1, 2, 3 or any after \"sittings:\"")
 }
 
 test "a pass uses the fewest sittings, and is filled from their grades alone" with scenarios {
   courses = """
+    {subjects}
     course: ND Science
       1 at credit: English
       1 at credit: Mathematics
@@ -119,11 +113,12 @@ test "a pass uses the fewest sittings, and is filled from their grades alone" wi
           Filled by: Physics C4, Biology C6
 
     """
-  expect_run("explain courses applicants", courses, applicants, CommandResult { stdout })
+  expect run_entry("explain courses applicants", courses, applicants) == printed(stdout)
 }
 
 test "someone who needs too many sittings is shown what each choice fails" with scenarios {
   courses = """
+    {subjects}
     sittings: 2
     course: ND Science
       1 at credit: English
@@ -151,11 +146,12 @@ test "someone who needs too many sittings is shown what each choice fails" with 
             C6 or better: English
 
     """
-  expect_run("explain courses applicants", courses, tolu, CommandResult { stdout })
+  expect run_entry("explain courses applicants", courses, tolu) == printed(stdout)
 }
 
 test "the limit is given as the reason only where it is the reason" with scenarios {
   courses = """
+    {subjects}
     course: ND Statistics
       sittings: 1
       1 at credit: English
@@ -203,10 +199,11 @@ test "the limit is given as the reason only where it is the reason" with scenari
           Filled by: Mathematics B3
 
     """
-  expect_run("explain courses applicants", courses, applicants, CommandResult { stdout })
+  expect run_entry("explain courses applicants", courses, applicants) == printed(stdout)
 }
 
 const four_courses = """
+  {subjects}
   sittings: 2
   course: ND Science
     1 at credit: English
@@ -264,17 +261,17 @@ test "a shortlist has those with fewer sittings first, if the course has a limit
     Scholarship: 0 of 5 passed
 
     """
-  expect_run("shortlist courses applicants", four_courses, applicants, CommandResult { stdout })
+  expect run_entry("shortlist courses applicants", four_courses, applicants) == printed(stdout)
 }
 
 test "--course shortlists only that course" with scenarios {
   command = "shortlist courses applicants --course 'part-time science'"
   stdout = "Part-time Science: 1 of 1 passed\n  Tolu Adeyemi (3 sittings)\n"
-  expect_run(command, four_courses, tolu, CommandResult { stdout })
+  expect run_entry(command, four_courses, tolu) == printed(stdout)
 }
 
 test "a second limit stops a shortlist" with scenarios {
-  courses = "sittings: 2\ncourse: ND Arts\n  sittings: 1\n  1 at credit: English\n  sittings: 1\n"
-  stderr = "entry: courses:6: line 4 already gives the limit on sittings\n"
-  expect_run("shortlist courses applicants", courses, tolu, CommandResult { exit_code: 2, stderr })
+  courses = "{subjects}\nsittings: 2\ncourse: ND Arts\n  sittings: 1\n  1 at credit: English\n  sittings: 1\n"
+  expect run_entry("shortlist courses applicants", courses, tolu)
+    == refusal("courses:6: line 4 already gives the limit on sittings")
 }

@@ -1,5 +1,6 @@
 // These tests run the real main on a simulated machine.
-import server/scenarios { CommandResult, run_command }
+import server/scenarios
+import ./helpers { printed, refusal, run_entry }
 
 const courses_file = """
   subjects: Maths, Physics, Chemistry, Biology, Economics, Art
@@ -34,23 +35,10 @@ const applicants_file = """
     NECO: Maths C5, Physics C4, Art B2
   """
 
-fn with_tool(scene: fn()) {
-  scenarios.run(
-    main,
-    autostart: false,
-    files: [
-      ("courses", courses_file),
-      ("applicants", applicants_file),
-      ("typo", "subjects: Art\ncourse: X\n1 at pass: Arts"),
-      ("late_typo", "applicant: Ada\nWAEC: Art A1\napplicant: Musa\nWAEC: Math A1"),
-    ],
-    scene,
-  )
-}
+const misspelled_course = "subjects: Art\ncourse: X\n1 at pass: Arts"
+const misspelled_last_slip = "applicant: Ada\nWAEC: Art A1\napplicant: Musa\nWAEC: Math A1"
 
-fn refusal(message: Str) -> CommandResult {
-  CommandResult { exit_code: 2, stderr: "entry: {message}\n" }
-}
+const explain = "explain courses applicants"
 
 test "each course gets a checklist" with scenarios {
   expected = """
@@ -70,42 +58,32 @@ test "each course gets a checklist" with scenarios {
 
     {art_page}
     """
-  with_tool(() => {
-    expect run_command("checklist courses") == CommandResult { stdout: expected }
-  })
+  expect run_entry("checklist courses", courses_file) == printed(expected)
 }
 
 test "--course picks one course" with scenarios {
-  with_tool(() => {
-    expect run_command("checklist courses --course ART") == CommandResult { stdout: art_page }
-    expect run_command("checklist courses --course Art\u{200b}").stdout == art_page
-    expect run_command("checklist courses --course Law") == refusal(`no course is called "Law"`)
-  })
+  expect run_entry("checklist courses --course ART", courses_file) == printed(art_page)
+  expect run_entry("checklist courses --course Art\u{200b}", courses_file).stdout == art_page
+  expect run_entry("checklist courses --course Law", courses_file)
+    == refusal(`no course is called "Law"`)
 }
 
 test "a bad courses file is refused, and nothing is printed" with scenarios {
-  with_tool(() => {
-    expect run_command("checklist absent") == refusal("absent: no such file or folder")
-    expect run_command("checklist typo")
-      == refusal(`typo:3: "Arts" isn't one of the subjects, or a list from above`)
-  })
+  expect run_entry("checklist absent", courses_file) == refusal("absent: no such file or folder")
+  expect run_entry("checklist courses", misspelled_course)
+    == refusal(`courses:3: "Arts" isn't one of the subjects, or a list from above`)
 }
 
 test "a limit among the subjects is refused, with the line where they begin" with scenarios {
   advice = `take "sitting" out of the name "sittings: 2", and give any limit a line of its own`
-  with_tool(() => {
-    scenarios.write_file(
-      "courses.txt",
-      """
-        # Entry for 2027
-        subjects: Art, Music, sittings: 2
+  courses = """
+    # Entry for 2027
+    subjects: Art, Music, sittings: 2
 
-        course: ND Fine Art
-          2 at credit: Art, Music
-        """,
-    )
-    expect run_command("checklist courses.txt") == refusal("courses.txt:2: {advice}")
-  })
+    course: ND Fine Art
+      2 at credit: Art, Music
+    """
+  expect run_entry("checklist courses", courses) == refusal("courses:2: {advice}")
 }
 
 // Ada's Chemistry can't be one of her sciences, and Musa's two credits in Physics are one subject.
@@ -147,41 +125,35 @@ test "each applicant's verdicts are explained" with scenarios {
           Grade too low: Art B2
 
     """
-  with_tool(() => {
-    expect run_command("explain courses applicants") == CommandResult { stdout: expected }
-  })
+  expect run_entry(explain, courses_file, applicants_file) == printed(expected)
 }
 
 test "--course explains only that course" with scenarios {
-  with_tool(() => {
-    output = run_command("explain courses applicants --course art").stdout
-    expect output.count("  Art: ") == 2 and not output.contains("Science")
-  })
+  output = run_entry("{explain} --course art", courses_file, applicants_file).stdout
+  expect output.count("  Art: ") == 2 and not output.contains("Science")
 }
 
 test "a mistake in the last applicant stops the run before any verdict" with scenarios {
-  with_tool(() => {
-    expect run_command("explain courses late_typo")
-      == refusal(`late_typo:4: "Math" isn't one of the subjects in the courses file`)
-  })
+  expect run_entry(explain, courses_file, misspelled_last_slip)
+    == refusal(`applicants:4: "Math" isn't one of the subjects in the courses file`)
 }
 
 test "shortlist refuses what explain does, in the same words" with scenarios {
-  operands =
-    each("courses late_typo", "typo late_typo", "courses absent", "courses late_typo --course Law")
-  with_tool(() => {
-    refused = run_command("explain {operands}")
-    expect refused.exit_code == 2 and run_command("shortlist {operands}") == refused
-  })
+  (operands, courses) = each(
+    ("courses applicants", courses_file),
+    ("courses applicants", misspelled_course),
+    ("courses absent", courses_file),
+    ("courses applicants --course Law", courses_file),
+  )
+  refused = run_entry("explain {operands}", courses, misspelled_last_slip)
+  expect refused.exit_code == 2
+  expect run_entry("shortlist {operands}", courses, misspelled_last_slip) == refused
 }
 
 test "a name that isn't in UTF-8 is refused with its line" with scenarios {
-  with_tool(() => {
-    windows_1252 = concat(["applicant: Ada\r\nWAEC: Art A1\r\napplicant: Ad", [0xe9], "\r\n"])
-    scenarios.write_file("applicants", windows_1252)
-    expect run_command("explain courses applicants")
-      == refusal("applicants:3: this line isn't UTF-8 text")
-  })
+  windows_1252 = concat(["applicant: Ada\r\nWAEC: Art A1\r\napplicant: Ad", [0xe9], "\r\n"])
+  expect run_entry(explain, courses_file, windows_1252)
+    == refusal("applicants:3: this line isn't UTF-8 text")
 }
 
 // Changes one byte of a text, or cuts it off there.
@@ -197,36 +169,28 @@ test "a damaged file is either explained, or refused with a line" (
   position: u16,
   new_byte: u8?,
 ) with scenarios {
-  with_tool(() => {
-    (path, text) = if in_courses {
-      ("courses", courses_file)
-    } else {
-      ("applicants", applicants_file)
-    }
+  outcome = if in_courses {
+    run_entry(explain, damaged(courses_file, position, new_byte), applicants_file)
+  } else {
+    run_entry(explain, courses_file, damaged(applicants_file, position, new_byte))
+  }
 
-    scenarios.write_file(path, damaged(text, position, new_byte))
-    outcome = run_command("explain courses applicants")
-    is_refused = outcome.exit_code == 2
-    expect is_refused or outcome.exit_code == 0
-    expect outcome.stdout.is_empty() == is_refused
-    expect outcome.stderr.is_empty() != is_refused
-    if is_refused {
-      ["entry", " courses" | " applicants", line, _, ..] =
-        outcome.stderr.split(':').list() else panic("a refusal gives a file, a line and a reason")
-      expect line.to_int() is some(1..=9)
-    }
-  })
+  is_refused = outcome.exit_code == 2
+  expect is_refused or outcome.exit_code == 0
+  expect outcome.stdout.is_empty() == is_refused
+  expect outcome.stderr.is_empty() != is_refused
+  if is_refused {
+    ["entry", " courses" | " applicants", line, _, ..] =
+      outcome.stderr.split(':').list() else panic("a refusal gives a file, a line and a reason")
+    expect line.to_int() is some(1..=9)
+  }
 }
 
 const sample_courses: [u8] = embed "../samples/courses.txt"
 const sample_applicants: [u8] = embed "../samples/applicants.txt"
 
 test "each sample applicant passes for one course" with scenarios {
-  with_tool(() => {
-    scenarios.write_file("courses", sample_courses)
-    scenarios.write_file("applicants", sample_applicants)
-    output = run_command("explain courses applicants").stdout
-    passes = output.lines().filter_map(line => line.trim().strip_suffix(": passes"))
-    expect passes.join(", ") == "ND Science Laboratory Technology, ND Accountancy, ND Surveying"
-  })
+  output = run_entry(explain, sample_courses, sample_applicants).stdout
+  passes = output.lines().filter_map(line => line.trim().strip_suffix(": passes"))
+  expect passes.join(", ") == "ND Science Laboratory Technology, ND Accountancy, ND Surveying"
 }

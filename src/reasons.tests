@@ -1,13 +1,6 @@
 // Runs the real main with `--reasons`.
-import server/scenarios { CommandResult, run_command }
-import ./main as program
-
-fn expect_run(command: Str, courses: Str, applicants: Str, expected: CommandResult) {
-  files = [("courses", courses.bytes), ("applicants", applicants.bytes)]
-  scenarios.run(program.main, autostart: false, files: files, () => {
-    expect run_command(command) == expected
-  })
-}
+import server/scenarios
+import ./helpers { printed, refusal, run_entry }
 
 const with_reasons = "shortlist courses applicants --reasons"
 
@@ -44,13 +37,13 @@ test "the rejected follow those who pass, each with the first test that they fai
         Bala Sani: fails test 2 (needs 2, has 1)
 
     """
-  expect_run(with_reasons, science, four_applicants, CommandResult { stdout })
+  expect run_entry(with_reasons, science, four_applicants) == printed(stdout)
 }
 
 test "only shortlist takes --reasons" with scenarios {
   command = each("checklist courses --reasons", "explain courses applicants --reasons")
-  stderr = "entry: unknown option --reasons (see --help)\n"
-  expect_run(command, science, four_applicants, CommandResult { exit_code: 2, stderr })
+  expect run_entry(command, science, four_applicants)
+    == refusal("unknown option --reasons (see --help)")
 }
 
 const two_sittings = """
@@ -86,7 +79,7 @@ test "on a limited course, the passes are by sittings and the rejected as in the
         Ngozi Eze: fails test 1 (needs 1, has 0)
 
     """
-  expect_run(with_reasons, two_sittings, applicants, CommandResult { stdout })
+  expect run_entry(with_reasons, two_sittings, applicants) == printed(stdout)
 }
 
 // Tolu would pass on all three sittings. Sani wouldn't, so the limit isn't his reason.
@@ -106,7 +99,7 @@ test "someone who fails only because of the limit is told so, and on which sitti
     + "    Tolu Adeyemi: fails test 3 (needs 2, has 1) using WAEC 2024, NECO 2025; "
     + "needs more sittings than the 2 allowed\n"
     + "    Sani Garba: fails test 3 (needs 2, has 1)\n"
-  expect_run(with_reasons, two_sittings, applicants, CommandResult { stdout })
+  expect run_entry(with_reasons, two_sittings, applicants) == printed(stdout)
 }
 
 const three_courses = """
@@ -148,7 +141,7 @@ test "a course may reject nobody or everybody, and a long line isn't wrapped" wi
         {long_name}: fails test 1 (needs 1, has 0)
 
     """
-  expect_run(with_reasons, three_courses, applicants, CommandResult { stdout })
+  expect run_entry(with_reasons, three_courses, applicants) == printed(stdout)
 }
 
 test "--reasons works together with --course" with scenarios {
@@ -166,5 +159,5 @@ test "--reasons works together with --course" with scenarios {
 
     """
   command = "{with_reasons} --course 'nd business'"
-  expect_run(command, three_courses, applicants, CommandResult { stdout })
+  expect run_entry(command, three_courses, applicants) == printed(stdout)
 }
