@@ -1,3 +1,5 @@
+import server/scenarios
+import ./helpers { five_subjects, refusal, run_entry, tolu }
 import ./model { places_of }
 
 const preamble =
@@ -175,12 +177,24 @@ test "a limit is 1, 2, 3 or any" {
     == "3: {message}"
 }
 
+test "a limit of no sittings is refused" with scenarios {
+  courses = "{five_subjects}\ncourse: ND Arts\n  1 at credit: English\n  sittings: 0\n"
+  expect run_entry("checklist courses", courses)
+    == refusal("courses:4: expected 1, 2, 3 or any after \"sittings:\"")
+}
+
 test "a second limit is refused, even if it says the same" {
   (first, second) = (each("sittings: 2", "sittings: any"), each("sittings: 2", "SITTINGS: any"))
   expect mistake_in_course("{first}\n1 at pass: Maths\n{second}")
     == "6: line 4 already gives the limit on sittings"
   expect mistake_in("{first}\n{preamble}{second}\ncourse: X\n1 at pass: Maths")
     == "4: line 1 already gives the limit on sittings"
+}
+
+test "a second limit stops a shortlist" with scenarios {
+  courses = "{five_subjects}\nsittings: 2\ncourse: ND Arts\n  sittings: 1\n  1 at credit: English\n  sittings: 1\n"
+  expect run_entry("shortlist courses applicants", courses, tolu)
+    == refusal("courses:6: line 4 already gives the limit on sittings")
 }
 
 test "a limit doesn't stand in for the subjects, or for a course's requirement" {

@@ -1,6 +1,74 @@
-// Runs the real main with `--reasons`.
+// What `entry shortlist` prints, with and without `--reasons`.
 import server/scenarios
-import ./helpers { printed, refusal, run_entry }
+import ./helpers { five_subjects, printed, refusal, run_entry, tolu }
+
+const four_courses = """
+  {five_subjects}
+  sittings: 2
+  course: ND Science
+    1 at credit: English
+    1 at credit: Mathematics
+    2 at credit: Physics, Chemistry, Biology
+  course: Part-time Science
+    sittings: 3
+    1 at credit: English
+    1 at credit: Mathematics
+    2 at credit: Physics, Chemistry, Biology
+  course: Pre-ND
+    sittings: any
+    1 at credit: English
+    1 at credit: Mathematics
+    2 at credit: Physics, Chemistry, Biology
+  course: Scholarship
+    2 at A1: any subject
+  """
+
+test "a shortlist has those with fewer sittings first, if the course has a limit" with scenarios {
+  applicants = """
+    {tolu}
+    applicant: Musa Bello
+      WAEC 2024: English C6, Physics C5
+      NECO 2025: English B2, Physics B3
+      GCE 2026: Mathematics C4, Physics C4, Biology C6
+    applicant: Sani Garba
+      WAEC 2025: English C4, Mathematics C4, Biology C6
+      NECO 2026: Biology A1
+    applicant: Ada Obi
+      WAEC 2025: English A1, Mathematics B2, Physics F9
+      NECO 2026: English C6, Mathematics C5, Physics C4, Chemistry C6
+    applicant: Bisi Ojo
+      WAEC 2025: English C6, Mathematics C6, Chemistry C6
+      NECO 2026: Biology C6
+    """
+  stdout = """
+    ND Science: 3 of 5 passed
+      Ada Obi (1 sitting)
+      Musa Bello (2 sittings)
+      Bisi Ojo (2 sittings)
+
+    Part-time Science: 4 of 5 passed
+      Ada Obi (1 sitting)
+      Musa Bello (2 sittings)
+      Bisi Ojo (2 sittings)
+      Tolu Adeyemi (3 sittings)
+
+    Pre-ND: 4 of 5 passed
+      Tolu Adeyemi
+      Musa Bello
+      Ada Obi
+      Bisi Ojo
+
+    Scholarship: 0 of 5 passed
+
+    """
+  expect run_entry("shortlist courses applicants", four_courses, applicants) == printed(stdout)
+}
+
+test "--course shortlists only that course" with scenarios {
+  command = "shortlist courses applicants --course 'part-time science'"
+  stdout = "Part-time Science: 1 of 1 passed\n  Tolu Adeyemi (3 sittings)\n"
+  expect run_entry(command, four_courses, tolu) == printed(stdout)
+}
 
 const with_reasons = "shortlist courses applicants --reasons"
 
