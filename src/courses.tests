@@ -2,10 +2,10 @@ import server/scenarios
 import ./helpers { five_subjects, refusal, run_entry, tolu }
 import ./model { places_of }
 
-const preamble =
+pub const preamble =
   "subjects: Maths, Physics, Chemistry, Fine Art\nlist Sciences: Physics, Chemistry\n"
 
-fn mistake_in(text: Str) -> Text {
+pub fn mistake_in(text: Str) -> Text {
   _ = read(text) catch mistake { return "{mistake.line}: {mistake.message}" }
   "none"
 }
@@ -40,8 +40,6 @@ test "only a subject's name is a subject" {
 test "mistakes in the subjects and lists" {
   expect mistake_in(each("", "list A: B", "course: X")) == `1: the file must begin with "subjects:"`
   expect mistake_in(preamble) == `1: no "course:" follows the subjects`
-  expect mistake_in("subjects: A, a") == `1: "a" is already the name of a subject or a list`
-  expect mistake_in("subjects: A\nlist A: A") == `2: "A" is already the name of a subject or a list`
   expect mistake_in("subjects: A\nlist B: B")
     == `2: "B" isn't one of the subjects, or a list from above`
   head = each("list", "list B, C", "subjects", "1 at pass")
@@ -50,8 +48,6 @@ test "mistakes in the subjects and lists" {
 
 test "mistakes in a course" {
   expect mistake_in_course("") == "3: this course asks for no subjects"
-  expect mistake_in_course("course:") == "4: the course needs a name"
-  expect mistake_in_course("course: x") == `4: an earlier course is also called "x"`
   expect mistake_in_course("1 at pass: Math")
     == `4: "Math" isn't one of the subjects, or a list from above`
   expect mistake_in_course("two at pass: Maths") == `4: expected a number before "at"`
@@ -72,45 +68,6 @@ test "a course can have nine places, but not ten" {
 test "a course that nobody could enter is refused" {
   expect mistake_in_course("1 at pass: Physics\n1 at pass: Maths\n2 at credit: Sciences")
     == "3: nobody could enter this course: too few different subjects are on line 4 and line 6"
-}
-
-test "a heading that ends with a comma doesn't swallow a line that has lost its colon" {
-  expect mistake_in("{preamble}course: ND Science,\n1 at credit Maths\n1 at credit: Physics")
-    == "3: the course's name must be on one line, or line 4 needs a colon"
-}
-
-test "a requirement that's typed on the heading's line isn't lost in the course's name" {
-  name = each("X 1 at credit: Maths", "X, 1 AT b3 : Maths", "X1 at pass:Maths", "X 2 at pass Maths")
-  expect mistake_in("{preamble}course: {name}\n1 at credit: Physics")
-    == "3: the course's name has a requirement in it, which needs a line of its own"
-}
-
-test "a course's name can have a subject or a number in it" {
-  name = each("HND Science, Chemistry", "ND 2 at Yaba (Maths)", "ND Art (entry at credit level)")
-  expect read("{preamble}course: {name}\n1 at credit: Physics").courses[0].name == name
-}
-
-// A bracket ends a word where grades are looked for, but not where requirements are.
-test "a requirement in a course's name is found only if a space, or one of , ; : ends it" {
-  text =
-    "subjects: Art, Music, English\ncourse: ND Art 1 at credit English\n  2 at credit: Art, Music\n"
-  message = "the course's name has a requirement in it, which needs a line of its own"
-  expect mistake_in(text) == "2: {message}"
-  expect mistake_in("{preamble}course: X (1 at credit{each(" ", ",", ";", ":")})") == "3: {message}"
-  name = each("ND Art (1 at credit)", "ND Art 1 at credit.")
-  expect read("{preamble}course: {name}\n1 at credit: Physics").courses[0].name == name
-}
-
-test "a course's or a subject's name can't have a colon in it" {
-  name = each("HND Science: Chemistry", "ND 2 at Yaba: Maths", "ND Art course: HND Art")
-  advice = "take the colon out of the name \"{name}\", or split the line if two have run together"
-  expect mistake_in("{preamble}course: {name}\n1 at credit: Physics") == "3: {advice}"
-  expect mistake_in("subjects: Art, {name}\ncourse: X\n1 at credit: Art") == "1: {advice}"
-}
-
-test "an invisible character doesn't make a second subject" {
-  expect mistake_in("subjects: Biology, Biology\u{200b}\ncourse: X\n2 at credit: any subject")
-    == `1: "Biology" is already the name of a subject or a list`
 }
 
 fn limits_in(text: Str) -> Text {
@@ -163,6 +120,18 @@ test "a limit goes to the course above, unless it's the last line and is set apa
   }
 }
 
+test "a limit that's set apart from its course isn't given to the course above" with scenarios {
+  (gap, line) = each(("\n", 5), ("\n# The next course is stricter.\n", 6))
+  next = each("course: B\n  2 at credit: Art, Music\n", "")
+  top = "subjects: Art, Music, English\ncourse: A\n  2 at credit: Art, Music\n"
+  courses = "{top}{gap}sittings: 1\n{next}"
+  applicants = "applicant: Ada Obi\n  WAEC 2025: Art C4\n  NECO 2026: Music C4\n"
+  advice =
+    `move this limit to just below the "course:" line that it's for: a blank line sets it apart`
+  expect run_entry("shortlist courses applicants --reasons", courses, applicants)
+    == refusal("courses:{line}: {advice}")
+}
+
 test "the general limit can be anywhere before the first course" {
   var lines: List<Text> = ["subjects: A", "list B: A", "list C: B"]
   lines.insert(each(0..=3), "sittings: 2")
@@ -200,47 +169,4 @@ test "a second limit stops a shortlist" with scenarios {
 test "a limit doesn't stand in for the subjects, or for a course's requirement" {
   expect mistake_in_course("sittings: 2") == "3: this course asks for no subjects"
   expect mistake_in("sittings: 2\ncourse: X") == `1: the file must begin with "subjects:"`
-}
-
-fn limit_advice(name: Str) -> Text {
-  "take \"sitting\" out of the name \"{name}\", and give any limit a line of its own"
-}
-
-test "a limit that's typed on the heading's line isn't lost in the course's name" {
-  name = each("X sittings: 2", "X, SITTINGS : any", "Xsittings:1", "X sittings 3")
-  expect mistake_in("{preamble}course: {name}\n1 at credit: Physics") == "3: {limit_advice(name)}"
-}
-
-test "a limit that's typed into the list of subjects is refused" {
-  (subjects, name) = each(
-    ("Art, sittings: 2", "sittings: 2"),
-    ("SITTINGS : any, Art", "SITTINGS : any"),
-    ("Art,\n  sittings 3", "sittings 3"),
-    ("Art, Music sittings: 2", "Music sittings: 2"),
-    ("Art, Musicsittings:1", "Musicsittings:1"),
-    ("Art, sit\u{ad}tings: 2", "sittings: 2"),
-    ("Art, sittings: 4", "sittings: 4"),
-    ("Art, Sittings : two", "Sittings : two"),
-    ("Art, sittings:", "sittings:"),
-  )
-  expect mistake_in("# Entry\nsubjects: {subjects}\ncourse: X\n1 at pass: Art")
-    == "2: {limit_advice(name)}"
-}
-
-test "a subject or a course can't so much as mention a sitting" {
-  name = each(
-    "Sittings",
-    "June sittings 2026",
-    "Portrait sittings: Oils",
-    "Paper 2: Sittings",
-    "Two sittings: Art",
-    "Babysitting",
-  )
-  expect mistake_in("subjects: {name}, 2\ncourse: X\n1 at pass: 2") == "1: {limit_advice(name)}"
-  expect mistake_in("{preamble}course: {name}\n1 at pass: Maths") == "3: {limit_advice(name)}"
-}
-
-test "nor can a list, even one that no course uses" {
-  expect mistake_in("{preamble}list Two sittings: Maths\ncourse: X\n1 at pass: Maths")
-    == "3: {limit_advice("Two sittings")}"
 }

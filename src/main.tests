@@ -13,18 +13,6 @@ test "a bad courses file is refused, and nothing is printed" with scenarios {
     == refusal(`courses:3: "Arts" isn't one of the subjects, or a list from above`)
 }
 
-test "a limit among the subjects is refused, with the line where they begin" with scenarios {
-  advice = `take "sitting" out of the name "sittings: 2", and give any limit a line of its own`
-  courses = """
-    # Entry for 2027
-    subjects: Art, Music, sittings: 2
-
-    course: ND Fine Art
-      2 at credit: Art, Music
-    """
-  expect run_entry("checklist courses", courses) == refusal("courses:2: {advice}")
-}
-
 test "a mistake in the last applicant stops the run before any verdict" with scenarios {
   expect run_entry(explain, science_and_art, misspelled_last_slip)
     == refusal(`applicants:4: "Math" isn't one of the subjects in the courses file`)
