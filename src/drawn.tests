@@ -120,7 +120,7 @@ fn Writer.course(
 }
 
 fn Writer.limit(edit self, can_follow_blank: Bool = true) -> Int? {
-  word = @one_of(["1", "1", "2", "2", "3", "any"])
+  word = one_of(edit @rng, ["1", "1", "2", "2", "3", "any"])
   @statement(@any_case("sittings"), [@any_case(word)], can_follow_blank)
   word.to_int()
 }
@@ -157,26 +157,27 @@ fn Writer.applicant(edit self, name: Str, subjects: [Text]) -> DrawnApplicant {
 
 // Writes a statement with untidy spacing, and sometimes on several lines.
 fn Writer.statement(edit self, head: Str, items: [Text], can_follow_blank: Bool = true) {
-  var text = "{head}{@one_of([":", ": ", " : "])}"
+  var text = "{head}{one_of(edit @rng, [":", ": ", " : "])}"
   for at, item in items {
     if at > 0 {
-      text.add(@one_of([", ", ",", " , ", ",\n  ", ",\r\n\n# and\n"]))
+      text.add(one_of(edit @rng, [", ", ",", " , ", ",\n  ", ",\r\n\n# and\n"]))
     }
 
-    text.add(item.replace(" ", @one_of([" ", " ", "  ", "\t", "\u{a0}"])))
+    text.add(item.replace(" ", one_of(edit @rng, [" ", " ", "  ", "\t", "\u{a0}"])))
   }
 
   blank = if can_follow_blank { "\n" } else { "" }
-  @text.add(@one_of(["", "  ", "\t", blank, "  # course: Old\n"]))
-  @text.add(text + @one_of(["\n", " \r\n"]))
+  @text.add(one_of(edit @rng, ["", "  ", "\t", blank, "  # course: Old\n"]))
+  @text.add(text + one_of(edit @rng, ["\n", " \r\n"]))
 }
 
 fn Writer.any_case(edit self, text: Str) -> Text {
-  @one_of([text, text.lower_ascii(), text.upper_ascii()])
+  one_of(edit @rng, [text, text.lower_ascii(), text.upper_ascii()])
 }
 
 fn Writer.grade(edit self) -> Grade { Grade.all[@rng.below(9)] }
-fn Writer.one_of(edit self, choices: [Text]) -> Text { choices[@rng.below(choices.size)] }
+
+pub fn one_of(edit rng: Rng, choices: [Text]) -> Text { choices[rng.below(choices.size)] }
 
 // Returns from 1 to `most` of the items, in any order.
 fn Writer.some_of<T: Copy + Owned>(edit self, items: [T], most: Int) -> List<T> {

@@ -1,8 +1,9 @@
-// Reads drawn files, as they are and with one slip of the keyboard.
+// Reads whole files that are drawn at random, as they are and with one slip of the keyboard. An
+// example that's written by hand goes in the tests of the module that reads it.
 import random { Rng }
 import ./applicants
 import ./courses
-import ./drawn { Intake }
+import ./drawn { Intake, one_of }
 import ./grades { Grade }
 import ./statements { Mistake }
 
@@ -58,6 +59,17 @@ fn with_each_join(file: Str, join: fn(Str, Str) -> Text) -> List<Text> {
   copies
 }
 
+// A slip under "subjects:" only makes another subject, since that's where they're spelled. So it
+// needn't be refused, unless it would lose a limit or a line with its colon there.
+fn is_slip_among_subjects(file: Str, intake: Intake) -> Bool {
+  changed = statements.read(file) catch _ { return false }
+  listed = changed[0]
+  if listed.body.lower_ascii().contains("sittings") or listed.body.has(':') { return false }
+
+  subjects = listed.items() catch _ { return false }
+  subjects.join(",") != intake.subjects.join(",")
+}
+
 fn has_lists_run_together(file: Str) -> Bool {
   file.lines().any(line => line.cut(':').0.count("List") == 2)
 }
@@ -70,15 +82,7 @@ fn expect_refusals(intake: Intake, damaged: fn(Str) -> List<Text>) {
   }
 
   for file in damaged(intake.courses_file) {
-    // A slip under "subjects:" only makes another subject, since that's where they're spelled.
-    // But a limit or a line with its colon mustn't be lost there.
-    if statements.read(file) returns changed
-        and changed[0].items() returns subjects
-        and subjects.join(",") != intake.subjects.join(",")
-        and not changed[0].body.lower_ascii().contains("sittings")
-        and not changed[0].body.has(':') {
-      continue
-    }
+    if is_slip_among_subjects(file, intake) { continue }
 
     // Two lists that run together only make a third, which does no harm if neither was used.
     if has_lists_run_together(file) and courses.read(file) returns changed {
@@ -123,8 +127,6 @@ fn with_each_remark(file: Str, remark: Str) -> List<Text> {
     if line.trim_end().strip_suffix(",") is some(rest) { "{rest}{remark}," } else { line + remark }
   })
 }
-
-fn one_of(edit rng: Rng, choices: [Text]) -> Text { choices[rng.below(choices.size)] }
 
 // Sets the words off from what's around them, in one of the ways that people do.
 fn set_off(edit rng: Rng, words: Str) -> Text {
