@@ -37,6 +37,36 @@ test "each course gets a checklist" with scenarios {
   expect run_entry("checklist courses", science_and_art) == printed(expected)
 }
 
+test "the tests go from the smallest count up, and a long list wraps" with scenarios {
+  courses = """
+    subjects: English Language, Mathematics, Physics, Chemistry, Biology,
+      Agricultural Science, Geography, Technical Drawing
+    list Life Sciences: Biology, Agricultural Science
+    list Sciences: Physics, Chemistry, Life Sciences
+
+    course: ND Science
+      2 at pass: any subject
+      2 at credit: Sciences
+      1 at A1: Mathematics
+    """
+  stdout = """
+    ND Science
+    {instructions}
+
+    [ ] Test 1: at least 1 from this list
+          A1: Mathematics
+
+    [ ] Test 2: at least 2 from this list
+          C6 or better: Physics, Chemistry, Biology, Agricultural Science
+
+    [ ] Test 3: at least 5 from this list
+          E8 or better: English Language, Mathematics, Physics, Chemistry, Biology,
+            Agricultural Science, Geography, Technical Drawing
+
+    """
+  expect run_entry("checklist courses", courses) == printed(stdout)
+}
+
 test "--course picks one course" with scenarios {
   expect run_entry("checklist courses --course ART", science_and_art) == printed(art_page)
   expect run_entry("checklist courses --course Art\u{200b}", science_and_art).stdout == art_page

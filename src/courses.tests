@@ -65,6 +65,30 @@ test "a course can have nine places, but not ten" {
   expect mistake_in("{nine}{count} at pass: J") == "4: a course can ask for at most 9 subjects"
 }
 
+test "a tenth place is refused on the line that asks for it" {
+  courses = """
+    subjects: English, Mathematics, Physics, Chemistry, Biology, Geography,
+      Economics, Commerce, Art, Music
+    course: Scholarship
+      9 at credit: any subject
+      1 at pass: any subject
+    """
+  expect mistake_in(courses) == "5: a course can ask for at most 9 subjects"
+}
+
+test "a course is refused if its lines compete for too few subjects, even at other grades" {
+  courses = """
+    subjects: Art, Music, English
+
+    course: ND Art
+      1 at credit: Art
+      1 at credit: English
+      2 at pass: Art, Music
+    """
+  expect mistake_in(courses)
+    == "3: nobody could enter this course: too few different subjects are on line 4 and line 6"
+}
+
 test "a course that nobody could enter is refused" {
   expect mistake_in_course("1 at pass: Physics\n1 at pass: Maths\n2 at credit: Sciences")
     == "3: nobody could enter this course: too few different subjects are on line 4 and line 6"
@@ -130,6 +154,19 @@ test "a limit that's set apart from its course isn't given to the course above" 
     `move this limit to just below the "course:" line that it's for: a blank line sets it apart`
   expect run_entry("shortlist courses applicants --reasons", courses, applicants)
     == refusal("courses:{line}: {advice}")
+}
+
+test "a limit that's set apart is reported last, even after a mistake further down" {
+  courses = """
+    subjects: Art, Music, English
+    course: ND Art
+      2 at credit: Art, Music
+
+    sittings: 1
+    course: ND Music
+      2 at credit: Musik, English
+    """
+  expect mistake_in(courses) == `7: "Musik" isn't one of the subjects, or a list from above`
 }
 
 test "the general limit can be anywhere before the first course" {

@@ -46,6 +46,51 @@ test "each applicant's verdicts are explained" with scenarios {
   expect run_entry(explain, science_and_art, ada_and_musa) == printed(expected)
 }
 
+test "an F9 is shown as too low, and not as missing" with scenarios {
+  courses = """
+    subjects: Physics, Chemistry, Biology, Economics
+    list Sciences: Physics, Chemistry, Biology
+
+    course: ND Food Technology
+      2 at credit: Sciences
+      1 at pass: Chemistry, Economics
+    """
+  applicants = """
+    applicant: Ada Obi
+      WAEC 2026: Chemistry A1, Physics C6, Biology C4
+    applicant: Musa Bello
+      WAEC 2025: Physics B3, Chemistry E8
+      NECO 2026: Physics C4, Economics F9
+    """
+  stdout = """
+    Ada Obi
+      Grades: Physics C6, Chemistry A1, Biology C4
+
+      ND Food Technology: passes
+        2 at credit: Sciences
+          Filled by: Physics C6, Biology C4
+        1 at pass: Chemistry, Economics
+          Filled by: Chemistry A1
+
+
+    Musa Bello
+      Grades: Physics B3 (best of 2 sittings), Chemistry E8, Economics F9
+
+      ND Food Technology: rejected
+        Fails test 1: needs at least 2 from this list, and has 1
+          C6 or better: Physics, Chemistry, Biology
+          Counted: Physics B3
+          Grade too low: Chemistry E8
+        Fails test 2: needs at least 3 from this list, and has 2
+          C6 or better: Physics, Biology
+          E8 or better: Chemistry, Economics
+          Counted: Physics B3, Chemistry E8
+          Grade too low: Economics F9
+
+    """
+  expect run_entry(explain, courses, applicants) == printed(stdout)
+}
+
 test "--course explains only that course" with scenarios {
   output = run_entry("{explain} --course art", science_and_art, ada_and_musa).stdout
   expect output.count("  Art: ") == 2 and not output.contains("Science")
@@ -96,6 +141,28 @@ test "a pass uses the fewest sittings, and is filled from their grades alone" wi
           Filled by: Mathematics C4
         2 at credit: Physics, Chemistry, Biology
           Filled by: Physics C4, Biology C6
+
+    """
+  expect run_entry(explain, courses, applicants) == printed(stdout)
+}
+
+test "the first sitting with the fourth comes before the second with the third" with scenarios {
+  courses = "\u{feff}Sittings: 2\r\nsubjects: Art, Music, English, Yoruba\r\n\r\n"
+    + "course: ND Art\r\n  4 at credit: any subject\r\n"
+  applicants = "\u{feff}applicant: Tolu Adeyemi\r\n"
+    + "  WAEC 2023: art c6,\r\n    MUSIC C5\r\n"
+    + "  NECO 2024: Art A1, English A1\r\n"
+    + "  WAEC 2025: Music A1, Yoruba A1\r\n"
+    + "  GCE 2026: Eng\u{200b}lish C4, Yoruba  B3\r\n"
+  stdout = """
+    Tolu Adeyemi
+      Grades: Art A1 (best of 2 sittings), Music A1 (best of 2 sittings),
+        English A1 (best of 2 sittings), Yoruba A1 (best of 2 sittings)
+
+      ND Art: passes
+        Using: WAEC 2023, GCE 2026
+        4 at credit: any subject
+          Filled by: Art C6, Music C5, English C4, Yoruba B3
 
     """
   expect run_entry(explain, courses, applicants) == printed(stdout)

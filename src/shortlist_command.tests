@@ -70,6 +70,25 @@ test "--course shortlists only that course" with scenarios {
   expect run_entry(command, four_courses, tolu) == printed(stdout)
 }
 
+test "only the last --course counts" with scenarios {
+  courses = """
+    subjects: Art, Music
+    course: ND Art (1 at credit)
+      1 at credit: Art
+    course: ND Music
+      1 at credit: Music
+    """
+  applicants = """
+    applicant: Ada Obi
+      WAEC 2026: Art C6, Music D7
+    applicant: Musa Bello
+      WAEC 2026: Art D7, Music C6
+    """
+  command = "shortlist courses applicants --course 'ND Music' --course 'nd art (1 at credit)'"
+  expect run_entry(command, courses, applicants)
+    == printed("ND Art (1 at credit): 1 of 2 passed\n  Ada Obi\n")
+}
+
 const with_reasons = "shortlist courses applicants --reasons"
 
 const science = """
