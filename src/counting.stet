@@ -34,10 +34,17 @@ pub fn Test.counted(self, held: [Grade?]) -> List<Subject> {
   counted
 }
 
+// Doesn't build the list that `counted` does, since this runs for every test and applicant.
 pub fn Test.is_passed_by(self, held: [Grade?]) -> Bool {
   claim result == passes(self, held)
 
-  @counted(held).size >= @need
+  var count = 0
+  for subject in 0..held.size {
+    if count >= @need { return true }
+    if accepts(@minimums, held, subject) { count += 1 }
+  }
+
+  count >= @need
 }
 
 // A clerk can apply the tests in any order.

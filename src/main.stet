@@ -93,7 +93,9 @@ fn print_shortlists(
     add => for at, course in chosen {
       if at > 0 { add("\n") }
       add(report.shortlist_page(course, everyone))
-      if detail.reasons { add(report.rejected_list(course, everyone)) }
+      if detail.reasons {
+        add(report.rejected_list(course, checklist.compile(course.requirement), everyone))
+      }
     }
   )
 }

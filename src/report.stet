@@ -1,13 +1,14 @@
 // Words the checklists, the verdicts and the shortlists for a clerk.
 import ./applicants { Applicant }
-import ./checklist { Checklist, Shortfall, admits, compile }
+import ./checklist { Checklist, Shortfall }
 import ./counting { Test, passes, tally }
 import ./courses { Course }
 import ./grades { Grade, Result, Subject, best_grades, meets }
+import ./outcome { outcome_given }
 import ./shortlist { Reason }
 import ./sittings {
   Choice, Limit, Sitting, all_results, choices, chosen_results, fewest, is_admitted, is_choice,
-  is_within_limit, limit_spares_few_sittings, will_do,
+  is_within_limit, will_do,
 }
 
 const page_width = 80
@@ -42,8 +43,10 @@ pub fn shortlist_page(course: Course, applicants: [Applicant]) -> Text {
 }
 
 // Follows a course's shortlist, and is empty if the course rejects nobody.
-pub fn rejected_list(course: Course, applicants: [Applicant]) -> Text {
-  rejections = shortlist.rejections(course, compile(course.requirement), applicants)
+pub fn rejected_list(course: Course, checklist: Checklist, applicants: [Applicant]) -> Text {
+  proved require checklist.requirement == course.requirement
+
+  rejections = shortlist.rejections(course, checklist, applicants)
   if rejections.is_empty() { return "" }
 
   lines = rejections.map(each => rejection_line(applicants[each.applicant], each.reason))
@@ -113,18 +116,18 @@ pub fn explanation(
   }
 
   results = all_results(sittings)
-  if course.limit is some(limit) and admits(course.requirement, results) {
-    proof limit_spares_few_sittings(course.requirement.places, sittings, limit)
-    return match fewest(course.requirement, sittings, limit) {
-      some(choice) => pass_on_choice(course, checklist, sittings, choice, subjects)
-      none => rejection_for_limit(course, checklist, sittings, limit, subjects)
+  together = checklist.judge(results)
+  match outcome_given(course, sittings, would_all_do: together is :passed(_)) {
+    :passed(none) => {
+      :passed(used) = together else panic("all the sittings fill the places")
+      "  {course.name}: passes\n{filled_places(course, used, subjects)}"
     }
-  }
-
-  match checklist.judge(results) {
-    :passed(used) => "  {course.name}: passes\n{filled_places(course, used, subjects)}"
-    :rejected(failed) =>
+    :short => {
+      :rejected(failed) = together else panic("all the sittings don't fill the places")
       "  {course.name}: rejected\n{failures(4, checklist, failed, results, subjects)}"
+    }
+    :passed(some(choice)) => pass_on_choice(course, checklist, sittings, choice, subjects)
+    :over_limit(limit) => rejection_for_limit(course, checklist, sittings, limit, subjects)
   }
 }
 

@@ -1,12 +1,11 @@
 // Picks out the applicants who pass a course, in the order that a school favours them, and gives
 // a reason for each of the others.
 import ./applicants { Applicant }
-import ./checklist { Checklist, Shortfall, admits, is_first_shortfall }
+import ./checklist { Checklist, Shortfall, is_first_shortfall }
 import ./courses { Course }
 import ./grades { best_grades }
-import ./sittings {
-  Choice, Sitting, all_results, chosen_results, fewest, is_admitted, limit_spares_few_sittings,
-}
+import ./outcome { outcome_of }
+import ./sittings { Choice, Sitting, all_results, chosen_results, fewest, is_admitted }
 
 // `applicant` is a position in the file. `sitting_count` is none if the course has no limit.
 pub data Pass { applicant: Size, sitting_count: Size? }
@@ -40,12 +39,11 @@ pub fn passes(course: Course, applicants: [Applicant]) -> List<Pass> {
 
   var passes = List<Pass>()
   for at, applicant in applicants {
-    if course.limit is some(limit) {
-      choice = fewest(course.requirement, applicant.sittings, limit) else continue
-      passes.push(Pass { applicant: at, sitting_count: choice.size })
-    } else if admits(course.requirement, all_results(applicant.sittings)) {
-      passes.push(Pass { applicant: at, sitting_count: none })
-    }
+    invariant passes.all_distinct(pass => pass.applicant)
+    invariant every pass in passes { pass.applicant < at }
+
+    :passed(choice) = outcome_of(course, applicant.sittings) else continue
+    passes.push(Pass { applicant: at, sitting_count: choice?.size })
   }
 
   passes.sort_by(pass => (pass.sitting_count else 0, pass.applicant))
@@ -102,20 +100,21 @@ fn reason_for(course: Course, checklist: Checklist, sittings: [Sitting]) -> Reas
     none => is_admitted(course.requirement.places, sittings, course.limit)
   }
 
-  results = all_results(sittings)
-  if not admits(course.requirement, results) {
-    return :short(checklist.first_shortfall(results) else panic("these don't fill the places"))
+  match outcome_of(course, sittings) {
+    :passed(_) => none
+    :short => {
+      shortfall =
+        checklist.first_shortfall(all_results(sittings)) else panic("these don't fill the places")
+      :short(shortfall)
+    }
+    :over_limit(limit) => {
+      // All the sittings together fail no test, so the one to name has to come from a choice.
+      choice: Choice = List.filled_by(limit, at => at)
+      shortfall = checklist.first_shortfall(chosen_results(sittings, choice))
+        else panic("no allowed choice fills the places")
+      :over_limit(shortfall, choice)
+    }
   }
-
-  limit = try course.limit
-  if fewest(course.requirement, sittings, limit) is not none { return none }
-
-  // All the sittings together fail no test, so the one to name has to come from a choice of them.
-  proof limit_spares_few_sittings(course.requirement.places, sittings, limit)
-  choice: Choice = List.filled_by(limit, at => at)
-  shortfall = checklist.first_shortfall(chosen_results(sittings, choice))
-    else panic("no allowed choice fills the places")
-  :over_limit(shortfall, choice)
 }
 
 // The applicant is rejected, and the limit is blamed just when all their sittings would do.

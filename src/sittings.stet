@@ -131,7 +131,7 @@ fn extensions(start: Choice, count: Size) -> List<Choice> {
   List.filled_by(count - next, skipped => start + [next + skipped])
 }
 
-// Returns the fewest sittings that fill the places, or none if that takes more than the limit.
+// Returns the fewest sittings that fill the places, or none if no choice within the limit does.
 pub fn fewest(requirement: Requirement, sittings: [Sitting], limit: Limit) -> Choice? {
   require sittings.all(
     sitting => sitting.results.all(each => each.subject < requirement.subject_count)
@@ -157,9 +157,6 @@ pub fn fewest(requirement: Requirement, sittings: [Sitting], limit: Limit) -> Ch
       }
     }
   }
-
-  // There's no need to try each choice for someone who fails with every sitting.
-  if not checklist.admits(requirement, all_results(sittings)) { return none }
 
   for size in 1..limit + 1 {
     for choice in choices(sittings.size, size) {
