@@ -83,8 +83,11 @@ pub fn read(text: Str) -> Catalog {
   general = read_limit(sections.preamble, none)
   if sections.named.is_empty() { fail first.mistake(`no "course:" follows the subjects`) }
   catalog.courses = sections.named.map(section => catalog.read_course(section, general))
-  lines = text.lines()
-  for section in sections.named { refuse_stray_limit(section, lines) }
+
+  // This is a last pass because it only guesses at what was meant. A definite mistake is reported
+  // first, even if it's further down the file.
+  file_lines = text.lines()
+  for section in sections.named { refuse_stray_limit(section, file_lines) }
   catalog
 }
 
@@ -96,12 +99,12 @@ fn Catalog.read_course(self, section: Section, general: Limit?) -> Course {
   heading = section.heading
   name_rules.check_course(heading)
   limit = read_limit(section.contents, general)
-  lines = section.contents.filter(statement => not is_limit(statement))
-  if lines.is_empty() { fail heading.mistake("this course asks for no subjects") }
+  requests = section.contents.filter(statement => not is_limit(statement))
+  if requests.is_empty() { fail heading.mistake("this course asks for no subjects") }
 
   var places = List<Place>(), sources = List<Statement>()
-  for at, statement in lines {
-    invariant sources == sources_of(lines[..at]) and places.size == sources.size
+  for at, statement in requests {
+    invariant sources == sources_of(requests[..at]) and places.size == sources.size
     invariant every p, place in places { is_place_of(place, sources[p], @meanings) }
 
     (count, minimum) = read_count_and_grade(statement)
@@ -129,7 +132,7 @@ spec fn is_course_of(
     and course.requirement.subject_count == subject_count
     and course.sources == sources_of(without_limits(section.contents))
     and course.requirement.places.size == course.sources.size
-    and (every line in without_limits(section.contents) { count_in(line) >= 1 })
+    and (every statement in without_limits(section.contents) { count_in(statement) >= 1 })
     and (any held: List<Grade?> { can_fill(course.requirement.places, held) })
     and every p, place in course.requirement.places {
       is_place_of(place, course.sources[p], meanings)

@@ -3,11 +3,11 @@ part of courses
 
 fn is_limit(statement: Statement) -> Bool { key(statement.head) == "sittings" }
 
-// Returns the limit that's stated among these lines, or the inherited one if they don't state any.
-fn read_limit(lines: [Statement], inherited: Limit?) -> Limit? {
-  claim if succeeds { is_limit_in(lines, result, inherited) }
+// Returns the limit that's stated among these statements, or else the inherited one.
+fn read_limit(candidates: [Statement], inherited: Limit?) -> Limit? {
+  claim if succeeds { is_limit_in(candidates, result, inherited) }
 
-  stated = lines.filter(line => is_limit(line))
+  stated = candidates.filter(statement => is_limit(statement))
   first = stated.first() else return inherited
   limit: Limit? = match key(first.body) {
     "1" => 1
@@ -25,13 +25,18 @@ fn read_limit(lines: [Statement], inherited: Limit?) -> Limit? {
 }
 
 // A limit that's set apart at the end of a course may have been meant for the next one.
-fn refuse_stray_limit(section: Section, lines: [Str]) {
-  claim fails == has_stray_limit(section, lines)
+fn refuse_stray_limit(section: Section, file_lines: [Str]) {
+  claim fails == has_stray_limit(section, file_lines)
 
-  last = section.contents.last() else return
-  before = section.contents.get(section.contents.size - 2) else section.heading
-  if is_limit(last)
-      and lines[before.last_line..last.line - 1].any(line => statements.is_blank(line)) {
+  (before, last) = match section.contents {
+    [] => return
+    [only] => (section.heading, only)
+    [.., second_last, last_one] => (second_last, last_one)
+  }
+
+  // A blank line makes no statement, so only the file's text has it. Line numbers start at 1.
+  between = file_lines[before.last_line..last.line - 1]
+  if is_limit(last) and between.any(line => statements.is_blank(line)) {
     fail last.mistake(
       `move this limit to just below the "course:" line that it's for: a blank line sets it apart`
     )
@@ -40,13 +45,13 @@ fn refuse_stray_limit(section: Section, lines: [Str]) {
 
 // What the claims say of limits.
 
-spec fn without_limits(lines: [Statement]) -> [Statement] {
-  lines.filter(line => key(line.head) != "sittings")
+spec fn without_limits(candidates: [Statement]) -> [Statement] {
+  candidates.filter(statement => key(statement.head) != "sittings")
 }
 
-// One of the lines states this limit and no other line states any, or else it's the inherited one.
-spec fn is_limit_in(lines: [Statement], limit: Limit?, inherited: Limit?) -> Bool {
-  stated = lines.filter(line => key(line.head) == "sittings")
+// One statement gives this limit and no other gives any, or else it's the inherited one.
+spec fn is_limit_in(candidates: [Statement], limit: Limit?, inherited: Limit?) -> Bool {
+  stated = candidates.filter(statement => key(statement.head) == "sittings")
   if stated.size == 0 { return limit == inherited }
   word = key(stated[0].body)
   stated.size == 1 and match limit {
@@ -56,9 +61,9 @@ spec fn is_limit_in(lines: [Statement], limit: Limit?, inherited: Limit?) -> Boo
 }
 
 // The course's last line is a limit, and a blank line comes between it and the line before.
-spec fn has_stray_limit(section: Section, lines: [Str]) -> Bool {
+spec fn has_stray_limit(section: Section, file_lines: [Str]) -> Bool {
   [.., before, last] = ([section.heading] + section.contents) else return false
-  key(last.head) == "sittings" and any at, line in lines {
+  key(last.head) == "sittings" and any at, line in file_lines {
     before.last_line < at + 1 < last.line and statements.is_blank(line)
   }
 }

@@ -46,40 +46,40 @@ fn Course.refuse_if_impossible(self, heading: Statement) {
     }
   }
 
-  var lines = List<Text>()
+  var culprits = List<Text>()
   for p, source in @sources {
-    if group[p] { _ = lines.push_unique("line {source.line}") }
+    if group[p] { _ = culprits.push_unique("line {source.line}") }
   }
 
   fail heading.mistake(
-    "nobody could enter this course: too few different subjects are on {lines.join(" and ")}"
+    "nobody could enter this course: too few different subjects are on {culprits.join(" and ")}"
   )
 }
 
 // What the claims say of places.
 
-// Repeats each of a course's lines as many times as the number that it begins with.
-spec fn sources_of(lines: [Statement]) -> [Statement] {
-  lines.flat_map(line => range_list(0, count_in(line)).map(_ => line))
+// Repeats each statement as many times as the number that it begins with.
+spec fn sources_of(requests: [Statement]) -> [Statement] {
+  requests.flat_map(statement => range_list(0, count_in(statement)).map(_ => statement))
 }
 
-// The place accepts the subjects that the line names, at the line's grade, and no others.
-spec fn is_place_of(place: Place, line: Statement, meanings: Meanings) -> Bool {
-  is_known(meanings, line) and every subject, minimum in place.minimums {
+// The place accepts the subjects that the statement names, at the statement's grade, and no others.
+spec fn is_place_of(place: Place, statement: Statement, meanings: Meanings) -> Bool {
+  is_known(meanings, statement) and every subject, minimum in place.minimums {
     match minimum {
-      some(grade) => names(meanings, line, subject) and is_minimum_in(line, grade)
-      none => not names(meanings, line, subject)
+      some(grade) => names(meanings, statement, subject) and is_minimum_in(statement, grade)
+      none => not names(meanings, statement, subject)
     }
   }
 }
 
-spec fn count_in(line: Statement) -> Int {
-  [digits, _, _] = line.head.lower_ascii().word_list() else return 0
+spec fn count_in(statement: Statement) -> Int {
+  [digits, _, _] = statement.head.lower_ascii().word_list() else return 0
   parsed_int(digits) else 0
 }
 
-spec fn is_minimum_in(line: Statement, grade: Grade) -> Bool {
-  [_, _, word] = line.head.lower_ascii().word_list() else return false
+spec fn is_minimum_in(statement: Statement, grade: Grade) -> Bool {
+  [_, _, word] = statement.head.lower_ascii().word_list() else return false
   (word == "credit" and grade.label == "C6")
     or (word == "pass" and grade.label == "E8")
     or word.lower_ascii() == grade.label.lower_ascii()
