@@ -35,7 +35,7 @@ pub fn compile(requirement: Requirement) -> Checklist {
 }
 
 // Returns the positions of the tests that these grades fail.
-pub fn Checklist.failed_tests(self, held: [Grade?]) -> List<Size> {
+pub fn Checklist.failing_positions(self, held: [Grade?]) -> List<Size> {
   claim every at in result { at < @tests.size and not passes(@tests[at], held) }
   claim every at, test in @tests { passes(test, held) or result.has(at) }
 
@@ -80,7 +80,8 @@ pub spec fn is_first_shortfall(shortfall: Shortfall, tests: [Test], held: [Grade
     and every at in 0..shortfall.number - 1 { passes(tests[at], held) }
 }
 
-// `results` has the results of all the applicant's sittings.
+// `results` comes from the sittings being used, which may be all of an applicant's or a choice of
+// them. It can have a subject more than once.
 pub fn Checklist.judge(self, results: [Result]) -> Verdict {
   require results.all(each => each.subject < @requirement.subject_count)
 
@@ -109,7 +110,7 @@ pub fn Checklist.judge(self, results: [Result]) -> Verdict {
     == passes_all(@tests, best_grades(results, @requirement.subject_count))
 
   held = best_grades(results, @requirement.subject_count)
-  failed = @failed_tests(held)
+  failed = @failing_positions(held)
   if not failed.is_empty() {
     prove every used: List<Result> { not earns_entry(@requirement.places, results, used) } by {
       best_grades_do_as_well(@requirement.places, results, held, used)

@@ -1,4 +1,4 @@
-import ./model { Level, Row, Rows, grade_of, grades_of, model_admits, places_of, requirement_of }
+import ./model { Level, Rows, grade_of, grades_of, model_admits, places_of, requirement_of }
 
 fn checklist_of(lists: [Str]) -> Checklist {
   compile(Requirement { subject_count: lists[0].size, places: places_of(lists) })

@@ -64,7 +64,8 @@ claim every grade: Grade {
 claim every grade: Grade { meets(grade, :e8) == (grade is not :f9) }
 claim every grade: Grade? { not meets(none, grade) and not meets(grade, none) }
 
-// Returns the best grade in each subject, over all of an applicant's sittings.
+// Returns the best grade in each subject among these results, which may come from all of an
+// applicant's sittings or from a choice of them.
 pub fn best_grades(results: [Result], subject_count: Size) -> List<Grade?> {
   require results.all(each => each.subject < subject_count)
 

@@ -1,6 +1,6 @@
 // Hall's condition: the places can all be filled exactly when every group of them has at least as
 // many suitable subjects as it has places. That makes one counting test for each group.
-import ./counting { Test, passes, passes_all, tally }
+import ./counting { Test, passes, passes_all }
 import ./grades { Grade, Subject, meets }
 import ./matching { group_size, is_short, serves }
 import ./requirement { Place, Requirement, can_fill, fills, qualifies }

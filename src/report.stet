@@ -7,7 +7,7 @@ import ./grades { Grade, Result, Subject, best_grades, meets }
 import ./outcome { outcome_given }
 import ./shortlist { Reason }
 import ./sittings {
-  Choice, Limit, Sitting, all_results, choices, chosen_results, fewest, is_admitted, is_choice,
+  Choice, Limit, Sitting, all_results, choices, chosen_results, fewest, is_admitted,
   is_within_limit, will_do,
 }
 
@@ -31,7 +31,7 @@ pub fn checklist_page(course: Course, checklist: Checklist, subjects: [Text]) ->
 }
 
 pub fn shortlist_page(course: Course, applicants: [Applicant]) -> Text {
-  passed = shortlist.passes(course, applicants)
+  passed = shortlist.those_who_pass(course, applicants)
   var page = "{course.name}: {passed.size} of {applicants.size} passed\n"
   for pass in passed {
     page.add("  {applicants[pass.applicant].name}")
@@ -56,16 +56,16 @@ pub fn rejected_list(course: Course, checklist: Checklist, applicants: [Applican
 // However long it is, this is one line, so that a search for the name finds the whole reason.
 fn rejection_line(applicant: Applicant, reason: Reason) -> Text {
   match reason {
-    :short(shortfall) => "    {applicant.name}: {failed_test(shortfall)}\n"
+    :short(shortfall) => "    {applicant.name}: {summarize_shortfall(shortfall)}\n"
     :over_limit(shortfall, choice) => {
       names = choice.map(at => applicant.sittings[at].name).join(", ")
-      "    {applicant.name}: {failed_test(shortfall)} using {names}; "
+      "    {applicant.name}: {summarize_shortfall(shortfall)} using {names}; "
         + "needs more sittings than the {choice.size} allowed\n"
     }
   }
 }
 
-fn failed_test(shortfall: Shortfall) -> Text {
+fn summarize_shortfall(shortfall: Shortfall) -> Text {
   "fails test {shortfall.number} (needs {shortfall.need}, has {shortfall.count})"
 }
 
@@ -104,7 +104,7 @@ pub fn explanation(
   claim if checklist.judge(all_results(sittings)) is :rejected(failed) {
     result
       == "  {course.name}: rejected\n"
-        + failures(4, checklist, failed, all_results(sittings), subjects)
+        + describe_failed_tests(4, checklist, failed, all_results(sittings), subjects)
   }
 
   // Anyone else's verdict on a limited course is worded from their choices of sittings.
@@ -115,6 +115,7 @@ pub fn explanation(
     }
   }
 
+  // Most explanations are worded from this verdict, so the outcome doesn't work it out again.
   results = all_results(sittings)
   together = checklist.judge(results)
   match outcome_given(course, sittings, would_all_do: together is :passed(_)) {
@@ -124,7 +125,7 @@ pub fn explanation(
     }
     :short => {
       :rejected(failed) = together else panic("all the sittings don't fill the places")
-      "  {course.name}: rejected\n{failures(4, checklist, failed, results, subjects)}"
+      "  {course.name}: rejected\n{describe_failed_tests(4, checklist, failed, results, subjects)}"
     }
     :passed(some(choice)) => pass_on_choice(course, checklist, sittings, choice, subjects)
     :over_limit(limit) => rejection_for_limit(course, checklist, sittings, limit, subjects)
@@ -170,15 +171,15 @@ fn rejection_for_limit(
   claim result
     == "  {course.name}: rejected\n    Needs more sittings than the {limit} allowed\n"
       + choices(sittings.size, limit)
-        .map(choice => failed_choice(checklist, sittings, choice, subjects))
+        .map(choice => describe_rejected_choice(checklist, sittings, choice, subjects))
         .join("")
 
   reasons = choices(sittings.size, limit)
-    .map(choice => failed_choice(checklist, sittings, choice, subjects))
+    .map(choice => describe_rejected_choice(checklist, sittings, choice, subjects))
   "  {course.name}: rejected\n    Needs more sittings than the {limit} allowed\n{reasons.join("")}"
 }
 
-fn failed_choice(
+fn describe_rejected_choice(
   checklist: Checklist,
   sittings: [Sitting],
   choice: Choice,
@@ -190,11 +191,11 @@ fn failed_choice(
   claim checklist.judge(chosen_results(sittings, choice)) is :rejected(failed)
     and result
       == using(sittings, choice)
-        + failures(6, checklist, failed, chosen_results(sittings, choice), subjects)
+        + describe_failed_tests(6, checklist, failed, chosen_results(sittings, choice), subjects)
 
   results = chosen_results(sittings, choice)
   :rejected(failed) = checklist.judge(results) else panic("this choice doesn't fill the places")
-  using(sittings, choice) + failures(6, checklist, failed, results, subjects)
+  using(sittings, choice) + describe_failed_tests(6, checklist, failed, results, subjects)
 }
 
 fn using(sittings: [Sitting], choice: Choice) -> Text {
@@ -214,7 +215,7 @@ fn filled_places(course: Course, used: [Result], subjects: [Text]) -> Text {
   text
 }
 
-fn failures(
+fn describe_failed_tests(
   indent: Size,
   checklist: Checklist,
   failed: [Size],
@@ -229,13 +230,23 @@ fn failures(
 
   // It gives just the failed tests, by their numbers, on the grades as judged.
   claim result
-    == failed.map(at => failure(indent, at + 1, checklist.tests[at], best, subjects)).join("")
+    == failed
+      .map(at => describe_failed_test(indent, at + 1, checklist.tests[at], best, subjects))
+      .join("")
 
   held = best_grades(results, checklist.requirement.subject_count)
-  failed.map(at => failure(indent, at + 1, checklist.tests[at], held, subjects)).join("")
+  failed
+    .map(at => describe_failed_test(indent, at + 1, checklist.tests[at], held, subjects))
+    .join("")
 }
 
-fn failure(indent: Size, number: Int, test: Test, held: [Grade?], subjects: [Text]) -> Text {
+fn describe_failed_test(
+  indent: Size,
+  number: Int,
+  test: Test,
+  held: [Grade?],
+  subjects: [Text],
+) -> Text {
   // The test really failed, and the number that's printed is the one that it was judged by.
   proved require tally(test.minimums, held) < test.need
   spec count = tally(test.minimums, held)

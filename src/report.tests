@@ -8,9 +8,9 @@ test "a failed test under a choice of sittings is indented further, and still wr
   (a, b) = ("a".repeat(28), "b".repeat(30))
   test = Test { need: 1, minimums: [:c6, :c6] }
   heading = "Fails test 1: needs at least 1 from this list, and has 0"
-  expect failure(4, 1, test, [none, none], [a, b])
+  expect describe_failed_test(4, 1, test, [none, none], [a, b])
     == "    {heading}\n      C6 or better: {a}, {b}\n"
-  expect failure(6, 1, test, [none, none], [a, b])
+  expect describe_failed_test(6, 1, test, [none, none], [a, b])
     == "      {heading}\n        C6 or better: {a},\n          {b}\n"
 }
 

@@ -16,7 +16,7 @@ pub type Reason =
   | short(Shortfall)               // even with all their sittings
   | over_limit(Shortfall, Choice)  // on the first choice of as many sittings as are allowed
 
-pub fn passes(course: Course, applicants: [Applicant]) -> List<Pass> {
+pub fn those_who_pass(course: Course, applicants: [Applicant]) -> List<Pass> {
   // It has exactly those who pass, by the same rule as an explanation, and each of them once.
   claim every pass in result {
     pass.applicant < applicants.size and is_pass_of(pass, course, applicants[pass.applicant])
@@ -37,17 +37,17 @@ pub fn passes(course: Course, applicants: [Applicant]) -> List<Pass> {
       or (a.sitting_count == b.sitting_count and a.applicant < b.applicant)
   }
 
-  var passes = List<Pass>()
+  var passed = List<Pass>()
   for at, applicant in applicants {
-    invariant passes.all_distinct(pass => pass.applicant)
-    invariant every pass in passes { pass.applicant < at }
+    invariant passed.all_distinct(pass => pass.applicant)
+    invariant every pass in passed { pass.applicant < at }
 
     :passed(choice) = outcome_of(course, applicant.sittings) else continue
-    passes.push(Pass { applicant: at, sitting_count: choice?.size })
+    passed.push(Pass { applicant: at, sitting_count: choice?.size })
   }
 
-  passes.sort_by(pass => (pass.sitting_count else 0, pass.applicant))
-  passes
+  passed.sort_by(pass => (pass.sitting_count else 0, pass.applicant))
+  passed
 }
 
 // The applicant passes, and the count is of the sittings that their explanation names.
@@ -147,7 +147,7 @@ pub proof fn everyone_is_on_one_list(
   applicants: [Applicant],
 ) {
   require checklist.requirement == course.requirement
-  claim if passes(course, applicants) returns passed
+  claim if those_who_pass(course, applicants) returns passed
       and rejections(course, checklist, applicants) returns rejected {
     every at in 0..applicants.size {
       passed.any(each => each.applicant == at) != rejected.any(each => each.applicant == at)

@@ -1,4 +1,4 @@
-import ./model { Row, Rows, grades_of, model_choice, places_of, requirement_of, sitting_of }
+import ./model { Rows, grades_of, model_choice, places_of, requirement_of, sitting_of }
 
 fn fewest_of(lists: [Str], slips: [Str], limit: Limit) -> Choice? {
   requirement = Requirement { subject_count: lists[0].size, places: places_of(lists) }
