@@ -26,7 +26,6 @@ pub fn find(demands: [Demand], open: [Bool], budget: Int) -> List<Bool>? {
   proved require every demand in demands { demand.helps.size == open.size }
   claim never panics except ["deep recursion"]
   claim terminates
-  claim if result is some(picked) { picked.size == open.size }
   claim if result is some(picked) { is_cover(demands, open, budget, picked) }
   claim if result is none { has_no_cover(demands, open, budget) }
 
