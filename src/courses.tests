@@ -198,7 +198,8 @@ test "a second limit is refused, even if it says the same" {
 }
 
 test "a second limit stops a shortlist" with scenarios {
-  courses = "{five_subjects}\nsittings: 2\ncourse: ND Arts\n  sittings: 1\n  1 at credit: English\n  sittings: 1\n"
+  courses = "{five_subjects}\nsittings: 2\n"
+    + "course: ND Arts\n  sittings: 1\n  1 at credit: English\n  sittings: 1\n"
   expect run_entry("shortlist courses applicants", courses, tolu)
     == refusal("courses:6: line 4 already gives the limit on sittings")
 }
