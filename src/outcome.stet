@@ -14,7 +14,7 @@ pub fn outcome_of(course: Course, sittings: [Sitting]) -> Outcome {
   outcome_given(course, sittings, would_all_do: admits(course.requirement, all_results(sittings)))
 }
 
-// For a caller that has already judged all the sittings together, which is much of the work.
+// For a caller that goes on to use all the results together, or their verdict, and so has them.
 pub fn outcome_given(course: Course, sittings: [Sitting], would_all_do: Bool) -> Outcome {
   spec places = course.requirement.places
   proved require would_all_do == is_admitted(places, sittings, none)

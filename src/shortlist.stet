@@ -1,10 +1,10 @@
 // Picks out the applicants who pass a course, in the order that a school favours them, and gives
 // a reason for each of the others.
 import ./applicants { Applicant }
-import ./checklist { Checklist, Shortfall, is_first_shortfall }
+import ./checklist { Checklist, Shortfall, admits, is_first_shortfall }
 import ./courses { Course }
 import ./grades { best_grades }
-import ./outcome { outcome_of }
+import ./outcome { outcome_given, outcome_of }
 import ./sittings { Choice, Sitting, all_results, chosen_results, fewest, is_admitted }
 
 // `applicant` is a position in the file. `sitting_count` is none if the course has no limit.
@@ -100,11 +100,11 @@ fn reason_for(course: Course, checklist: Checklist, sittings: [Sitting]) -> Reas
     none => is_admitted(course.requirement.places, sittings, course.limit)
   }
 
-  match outcome_of(course, sittings) {
+  results = all_results(sittings)
+  match outcome_given(course, sittings, would_all_do: admits(course.requirement, results)) {
     :passed(_) => none
     :short => {
-      shortfall =
-        checklist.first_shortfall(all_results(sittings)) else panic("these don't fill the places")
+      shortfall = checklist.first_shortfall(results) else panic("these don't fill the places")
       :short(shortfall)
     }
     :over_limit(limit) => {
